@@ -1,0 +1,83 @@
+// What one grower did in each hour of a season. Only `live_hour` writes in a diary, so its claims
+// tie a method and a harvest to what happened in the water.
+import random
+import ./habits { Depth, Method }
+import ./lake { Climate, Hour, Light, Patch, Sky }
+import ./water { Water }
+
+pub type Mishap = stung | scorched
+
+// `above` counts the growers between her and the sun.
+pub data Basking { patch: Patch, depth: Depth, above: Size, caught: Light }
+
+pub type Deed = asleep | mending | basked(Basking) | hurt(Mishap, Patch)
+
+pub data Entry { day: Int, hour: Hour, deed: Deed }
+
+pub fn Entry.caught(self) -> Light {
+  if @deed is :basked(basking) { basking.caught } else { 0 }
+}
+
+// An hour of the season, and its weather.
+pub data Now { day: Int, hour: Hour, sky: Sky, climate: Climate }
+
+// She sleeps just when her method says to. Awake, she's where it says, unless she's mending.
+spec fn keeps_to(method: Method, entry: Entry) -> Bool {
+  is_up = method.rising.wakes <= entry.hour < method.rising.sleeps
+  match entry.deed {
+    :asleep => not is_up
+    :mending => is_up
+    :basked(basking) =>
+      is_up and basking.patch == method.station(entry.hour) and basking.depth == method.depth
+    :hurt(_, patch) => is_up and patch == method.station(entry.hour)
+  }
+}
+
+pub type Diary {
+  pub readonly method: Method,
+  pub readonly entries: List<Entry> = [],
+  pub readonly harvest: Int = 0,
+  mends_through: Int = 0,
+}
+  claim every entry in @entries { keeps_to(@method, entry) }
+  claim @harvest == @entries.sum(entry => Int(entry.caught()))
+
+pub fn Diary.new(method: Method) -> Diary { Diary { method } }
+
+fn draw_mishap(patch: Patch, depth: Depth, now: Now, edit rng: random.Rng) -> Mishap? {
+  if patch.has_anemones and rng.chance(now.climate.sting_chance) { return :stung }
+  if depth == :surface and lake.is_scorching(now.sky, now.hour) and rng.chance(0.15) {
+    return :scorched
+  }
+
+  none
+}
+
+pub fn Diary.live_hour(edit self, now: Now, edit water: Water, edit rng: random.Rng) {
+  claim @method == old @method
+
+  // Her harvest grows by exactly the light that she takes out of the water.
+  claim @harvest + water.left.sum() == old @harvest + (old water.left).sum()
+
+  patch = @method.station(now.hour)
+  deed: Deed = if not @method.is_awake(now.hour) {
+    :asleep
+  } else if now.day <= @mends_through {
+    :mending
+  } else if draw_mishap(patch, @method.depth, now, edit rng) is some(mishap) {
+    @mends_through = now.day + 1  // She sinks for the rest of today, and all of tomorrow.
+    :hurt(mishap, patch)
+  } else {
+    above = water.heads[Int(patch)]
+    caught = water.absorb(patch, @method.depth)
+    :basked(Basking { patch, depth: @method.depth, above, caught })
+  }
+
+  entry = Entry { day: now.day, hour: now.hour, deed }
+  @entries.push(entry)
+  @harvest += entry.caught()
+}
+
+pub fn Diary.count_of(self, mishap: Mishap) -> Int {
+  @entries.count(entry => entry.deed is :hurt(kind, _) and kind == mishap)
+}
