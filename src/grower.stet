@@ -1,0 +1,85 @@
+// A grower, and how she settles on a method between seasons.
+import random
+import ./habits { Method }
+import ./packet { Packet }
+
+// `credulity` is her chance of taking up a packet that promises far more than she grew. If she
+// doesn't, `restlessness` is her chance of trying something of her own.
+pub table Temper | credulity: F64 | restlessness: F64 {
+  follower       | 0.9            | 0.1
+  loyalist       | 0.15           | 0.0
+  tinkerer       | 0.3            | 0.7
+  contrarian     | 0.0            | 0.5
+}
+
+// How she came by her method.
+pub type Origin = raised | bought(variety: Text) | tinkered(from: Method) | defied(variety: Text)
+
+pub data Grower {
+  name: Text,
+  temper: Temper,
+  last_season: Int,
+  method: Method = habits.tradition,
+  origin: Origin = :raised,
+  since: Int,
+}
+
+// A grower whose first season is `season`.
+pub fn hatch(name: Str, season: Int, edit rng: random.Rng) -> Grower {
+  temper: Temper = match rng.below(20) {
+    0..=11 => :follower
+    12 | 13 => :loyalist
+    14..=17 => :tinkerer
+    else => :contrarian
+  }
+
+  Grower { name, temper, last_season: season + rng.between(5, 11), since: season }
+}
+
+// One of the first season's growers. She's partway through her life, and may have a quirk already.
+pub fn founder(name: Str, edit rng: random.Rng) -> Grower {
+  var grower = hatch(name, 1, edit rng)
+  grower.last_season -= rng.below(5)
+  if rng.chance(grower.temper.restlessness + 0.3) { grower.tinker(1, edit rng) }
+  grower
+}
+
+pub fn Grower.adopt(edit self, method: Method, take origin: Origin, season: Int) {
+  if method == @method { return }
+  @method = method
+  @origin = origin
+  @since = season
+}
+
+fn Grower.tinker(edit self, season: Int, edit rng: random.Rng) {
+  from = @method
+  method = habits.draw_method(edit rng, each => each.departures_from(from).size == 1)
+  @adopt(method, :tinkered(from), season)
+}
+
+// What's on offer before a season. After a wet one, most copies of the packet are pulp.
+pub data Market { packet: Packet, is_soggy: Bool }
+
+// A promise of half as much again as her own harvest is as tempting as any.
+fn Market.temptation(self, harvest: Int) -> F64 {
+  gain = F64(@packet.harvest - harvest) / F64(max(harvest, 1))
+  min(2.0 * gain, 1.0) * if @is_soggy { 0.15 } else { 1.0 }
+}
+
+// Settles her method for the season after the packet's, given her last harvest.
+pub fn Grower.reconsider(edit self, harvest: Int, market: Market, edit rng: random.Rng) {
+  packet = market.packet
+  season = packet.number + 1
+  if @name == packet.champion { return }
+  if rng.chance(@temper.credulity * market.temptation(harvest)) {
+    @adopt(packet.method, :bought(packet.variety), season)
+  } else if rng.chance(@temper.restlessness) {
+    match @temper {
+      :contrarian => {
+        method = habits.draw_method(edit rng, each => each.departures_from(packet.method).size >= 3)
+        @adopt(method, :defied(packet.variety), season)
+      }
+      :follower | :loyalist | :tinkerer => @tinker(season, edit rng)
+    }
+  }
+}
