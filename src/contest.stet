@@ -1,0 +1,76 @@
+// The contest from season to season: who enters, how they choose their methods, and who wins.
+import random
+import ./grower { Grower, Market }
+import ./lake { Climate }
+import ./names { Registry }
+import ./packet { Packet }
+import ./season { Season }
+import ./habits
+
+pub const lanes = 36
+
+// A season that has been swum and judged. A grower has the same lane as her diary.
+pub type Round {
+  pub readonly number: Int,
+  pub readonly growers: List<Grower>,
+  pub readonly season: Season,
+  pub readonly winner: Int,
+  pub readonly packet: Packet,
+}
+  // The packet has the winner's name, method and harvest, and nobody grew more.
+  claim 0 <= @winner < @season.diaries.size and @winner < @growers.size
+  claim @packet.champion == @growers[@winner].name
+  claim @packet.method == @season.diaries[@winner].method
+  claim @packet.harvest == @season.diaries[@winner].harvest
+  claim every rival in @season.diaries { rival.harvest <= @packet.harvest }
+
+pub fn Round.harvest(self, lane: Int) -> Int { @season.diaries[lane].harvest }
+
+pub fn Round.lane_of(self, name: Str) -> Int? { @growers.find_where(each => each.name == name) }
+
+pub fn Round.lanes_using(self, method: habits.Method) -> List<Int> {
+  List.filled_by(@growers.size, lane => lane).filter(lane => @growers[lane].method == method)
+}
+
+pub type Contest { rng: random.Rng, registry: Registry }
+
+pub fn Contest.new(seed: Int) -> Contest {
+  Contest { rng: random.stream(seed, 0), registry: Registry(random.stream(seed, 1)) }
+}
+
+pub fn Contest.first_round(edit self) -> Round {
+  var growers = List<Grower>()
+  for _ in 0..lanes {
+    growers.push(grower.founder(@registry.name_grower(), edit @rng))
+  }
+
+  @play(1, growers)
+}
+
+pub fn Contest.round_after(edit self, last: Round) -> Round {
+  number = last.number + 1
+  market = Market { packet: last.packet, is_soggy: last.season.climate == :wet }
+  var growers = copy last.growers
+  for lane, edit each in growers {
+    var harvest = last.harvest(lane)
+
+    // A champion always stays on to defend her title.
+    if each.last_season < number and lane != last.winner {
+      each = grower.hatch(@registry.name_grower(), number, edit @rng)
+      harvest = 0
+    }
+
+    each.reconsider(harvest, market, edit @rng)
+  }
+
+  @play(number, growers)
+}
+
+fn Contest.play(edit self, number: Int, take growers: List<Grower>) -> Round {
+  climate = if @rng.chance(0.2) { Climate.fair } else { Climate.all[@rng.below(Climate.all.size)] }
+  swum = season.swim(growers.map(each => each.method), climate, edit @rng)
+  winner = swum.winner()
+  variety = @registry.name_variety(growers[winner].method)
+  packet = Packet(number, variety, growers[winner].name, swum.diaries[winner])
+  Round { number, growers, season: swum, winner, packet }
+}
