@@ -1,0 +1,95 @@
+#!/usr/bin/env python3
+"""Reads chronicles as a suspicious rival would, and checks what they say against the lake's log.
+
+It knows only what the built program, $PROGRAM, prints, and shares no code with it.
+"""
+import collections
+import os
+import re
+import subprocess
+
+SEEDS = range(40)
+PATCHES = ["West Roots", "West Shelf", "West Basin", "West Deep", "Sunken Tree",
+           "East Deep", "East Basin", "East Shelf", "East Roots"]
+NAME = r"([A-Z][a-z]+ [A-Z][a-z]+(?: No\. \d+)?)"
+Row = collections.namedtuple("Row", "season day hour sky grower deed patch depth above caught")
+seen = collections.Counter()
+
+
+def run(*arguments):
+    command = [os.environ["PROGRAM"], *map(str, arguments)]
+    return subprocess.run(command, check=True, capture_output=True, text=True).stdout
+
+
+def number(text):
+    return int(text.replace(",", ""))
+
+
+def read_log(seed):
+    """Returns each grower's rows, by season and then by name."""
+    log = collections.defaultdict(lambda: collections.defaultdict(list))
+    for line in run("--seed", seed, "--log").splitlines()[1:]:
+        row = Row(*(int(cell) if cell.isdigit() else cell for cell in line.split("\t")))
+        log[row.season][row.grower].append(row)
+    return log
+
+
+def harvest(rows):
+    return sum(row.caught for row in rows)
+
+
+def habits(rows):
+    """Works out a grower's directions from nothing but where and when she was seen."""
+    basking = [row for row in rows if row.deed == "basked"]
+    (morning,) = {PATCHES.index(row.patch) for row in basking if row.hour == 10}
+    (afternoon,) = {PATCHES.index(row.patch) for row in basking if row.hour == 13}
+    (depth,) = {row.depth for row in basking}
+    rising = {5: "Rise before dawn.", 8: "Rise at eight.", 10: "Lie in until ten."}
+    sides = "WWWMMMEEE"
+    route = {"EW": "Chase the sun east, then west.", "WE": "Turn your back on the sun.",
+             "EE": "Hug the eastern shadow.", "WW": "Hug the western shadow.",
+             "MM": "Hold the middle of the lake."}
+    is_bold = any(row.patch in ("West Roots", "Sunken Tree", "East Roots") for row in rows)
+    return " ".join([
+        rising[min(row.hour for row in rows)],
+        route[sides[morning] + sides[afternoon]],
+        "Ignore the anemones." if is_bold else "Shun the anemones.",
+        {"surface": "Ride the surface.", "deep": "Plant one fathom deep."}[depth],
+    ])
+
+
+Packet = collections.namedtuple("Packet", "number variety champion directions harvest text")
+
+
+def read_packets(chronicle):
+    inside = re.findall(r"^ {5}\S  (.{55})  \S$", chronicle, re.M)
+    packets = {}
+    for text in " ".join(" ".join(inside).split()).split("MASTIGIAS SEED CO.")[1:]:
+        found = re.search(rf"Packet No\. (\d+).* -= (.*) =- as grown by {NAME} .*"
+                          r"DIRECTIONS: (.*) YIELD: ([\d,]+) grains", text)
+        packets[int(found[1])] = Packet(int(found[1]), *found.group(2, 3, 4), number(found[5]), text)
+    return packets
+
+
+def check_packet(packet, growers):
+    rows = growers[packet.champion]
+    assert packet.directions == habits(rows), packet
+    assert packet.harvest == harvest(rows) == max(map(harvest, growers.values())), packet
+    seen["packet"] += 1
+
+
+def audit(seed):
+    chronicle, log = run("--seed", seed), read_log(seed)
+    packets = read_packets(chronicle)
+    assert list(packets) == list(log)
+    for season, packet in packets.items():
+        check_packet(packet, log[season])
+
+
+for seed in SEEDS:
+    print("seed", seed)
+    audit(seed)
+
+# A check that never ran has shown nothing.
+print(seen)
+assert all(seen[kind] >= 10 for kind in ["packet"])
