@@ -46,11 +46,11 @@ pub fn Climate.draw_sky(self, edit rng: random.Rng) -> Sky {
   if rng.chance(0.5) { @usual } else { Sky.all[rng.below(Sky.all.size)] }
 }
 
+// Algae can only use so much, so a low sun is nearly as good as a high one.
 table sunshine(hour: Hour) -> Light {
   5       => 0
-  6 or 17 => 700
-  7 or 16 => 850
-  8 or 15 => 950
+  6 or 17 => 850
+  7 or 16 => 950
   else    => 1000
 }
 

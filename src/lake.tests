@@ -1,9 +1,9 @@
 test light_on {
   :sunken_tree, :blazing, 12 => 1000
   :sunken_tree, :clear, 5    => 0
-  :east_roots, :blazing, 6   => 175
-  :west_roots, :blazing, 6   => 700
-  :west_roots, :blazing, 17  => 175
+  :east_roots, :blazing, 6   => 212
+  :west_roots, :blazing, 6   => 850
+  :west_roots, :blazing, 17  => 212
   :sunken_tree, :mist, 11    => 500
   :sunken_tree, :mist, 12    => 900
   :sunken_tree, :squall, 12  => 450
