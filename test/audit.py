@@ -78,18 +78,60 @@ def check_packet(packet, growers):
     seen["packet"] += 1
 
 
+def read_reports(chronicle):
+    """Returns each season's prose on one line, and its footnotes by their numbers."""
+    reports = {}
+    for season, text in re.findall(r"^SEASON (\d+):.*\n-+\n((?:.*\n)*?).*\n.*MASTIGIAS", chronicle, re.M):
+        prose, *notes = re.split(r"^ +\[\d+\] ", text, flags=re.M)
+        reports[int(season)] = (" ".join(prose.split()),
+                                {at + 1: " ".join(note.split()) for at, note in enumerate(notes)})
+    return reports
+
+
+def check_sighting(note, log):
+    found = re.fullmatch(rf"Season (\d+), day (\d+), (noon|\d+ [ap]m), ([\w ]+): {NAME} (.*)\.", note)
+    hour = 12 if found[3] == "noon" else int(found[3][:-3]) + 12 * found[3].endswith("pm")
+    (row,) = [row for row in log[int(found[1])][found[5]] if (row.day, row.hour) == (int(found[2]), hour)]
+    assert row.patch == found[4], note
+    if row.deed == "basked":
+        caught, above = re.fullmatch(r"catches (\d+) glints? under (?:open sky|(\d+) rivals?)", found[6]).groups()
+        assert (row.caught, row.above) == (int(caught), int(above or 0)), note
+    else:
+        assert found[6] == f"is {row.deed}", note
+    return row
+
+
+def check_fad(prose, notes, packet, log):
+    growers = log[packet.number + 1]
+    followers = [name for name, rows in growers.items() if habits(rows) == packet.directions]
+    assert int(re.search(r"(\d+) growers?\b", prose)[1]) == len(followers), prose
+    promised, mean = re.search(r"Promised ([\d,]+) grains, its growers averaged ([\d,]+)", prose).groups()
+    assert number(promised) == packet.harvest, prose
+    assert number(mean) == sum(harvest(growers[name]) for name in followers) // len(followers), prose
+    if crush := re.search(r"\[(\d+)\]\. Promised", prose):
+        row = check_sighting(notes[int(crush[1])], log)
+        assert row.season == packet.number + 1 and row.grower in followers and row.above > 0, prose
+        assert number(mean) < packet.harvest, prose
+        seen["collapse"] += 1
+
+
 def audit(seed):
     chronicle, log = run("--seed", seed), read_log(seed)
     packets = read_packets(chronicle)
-    assert list(packets) == list(log)
+    reports = read_reports(chronicle)
+    assert list(packets) == list(reports) == list(log)
     for season, packet in packets.items():
         check_packet(packet, log[season])
+        prose, notes = reports[season]
+        assert set(map(int, re.findall(r"\[(\d+)\]", prose))) == set(notes), prose
+        if season > 1:
+            check_fad(prose, notes, packets[season - 1], log)
 
 
 for seed in SEEDS:
-    print("seed", seed)
+    print("seed", seed, end=" ")
     audit(seed)
 
 # A check that never ran has shown nothing.
 print(seen)
-assert all(seen[kind] >= 10 for kind in ["packet"])
+assert all(seen[kind] >= 10 for kind in ["packet", "collapse"])

@@ -1,0 +1,39 @@
+// Things that happened in the lake, which the chronicle cites. An event's fields are private, so
+// the only way to get one is to read it from a round's diaries.
+import ./contest { Round }
+import ./diary { Entry }
+import ./lake { Hour }
+
+pub fn clock(hour: Hour) -> Text {
+  if hour == 12 { "noon" } else if hour < 12 { "{hour} am" } else { "{hour - 12} pm" }
+}
+
+// One hour of one grower's diary. `at` is the entry's position, which is the same in every diary.
+pub type Sighting {
+  pub readonly season: Int,
+  pub readonly grower: Text,
+  pub readonly at: Int,
+  pub readonly entry: Entry,
+}
+
+pub fn Sighting.new(round: Round, lane: Int, at: Int) -> Sighting {
+  claim result.season == round.number and result.grower == round.growers[lane].name
+  claim result.entry == round.season.diaries[lane].entries[at]
+
+  entry = round.season.diaries[lane].entries[at]
+  Sighting { season: round.number, grower: round.growers[lane].name, at, entry }
+}
+
+pub fn Sighting.note(self) -> Text {
+  when = "Season {@season}, day {@entry.day}, {clock(@entry.hour)}"
+  match @entry.deed {
+    :asleep => "{when}: {@grower} is asleep."
+    :mending => "{when}: {@grower} is laid up."
+    :hurt(mishap, patch) => "{when}, {patch.title}: {@grower} is {mishap.name}."
+    :basked(basking) => {
+      shade = if basking.above == 0 { "open sky" } else { basking.above.with_noun("rival") }
+      caught = basking.caught.with_noun("glint")
+      "{when}, {basking.patch.title}: {@grower} catches {caught} under {shade}."
+    }
+  }
+}

@@ -1,0 +1,74 @@
+// What became of a packet's method in the season after it was printed.
+import ./contest { Round }
+import ./event { Sighting }
+import ./packet { Packet }
+
+pub type Verdict = held | weathered | sagged | collapsed
+
+pub data Fad {
+  packet: Packet,
+  was_soggy: Bool,
+
+  // How many swam by the method in the packet's own season, and how many do now.
+  followers_before: Int,
+  followers: Int,
+
+  // Their mean harvest, and what it would have been with nobody above them.
+  harvest: Int,
+  unshaded: Int,
+
+  author_place: Int,
+
+  // The hour in which one of them lay under the most rivals, unless none of them ever basked.
+  crush: Sighting?,
+}
+
+fn worst_crush(round: Round, lanes: [Int]) -> Sighting? {
+  var worst: Sighting? = none, most_above = -1
+  for lane in lanes {
+    for at, entry in round.season.diaries[lane].entries {
+      if entry.deed is :basked(basking) and basking.above > most_above {
+        most_above = basking.above
+        worst = Sighting(round, lane, at)
+      }
+    }
+  }
+
+  worst
+}
+
+pub fn Fad.new(last: Round, round: Round) -> Fad {
+  // The last champion stays and keeps her method, so it has at least one follower.
+  lanes = round.lanes_using(last.packet.method)
+  Fad {
+    packet: last.packet,
+    was_soggy: last.season.climate == :wet,
+    followers_before: last.lanes_using(last.packet.method).size,
+    followers: lanes.size,
+    harvest: lanes.sum(lane => round.harvest(lane)) / lanes.size,
+    unshaded: lanes.sum(lane => round.season.unshaded_harvest(lane)) / lanes.size,
+    author_place: round.season.place_of(last.winner),
+    crush: worst_crush(round, lanes),
+  }
+}
+
+// Compares the followers' harvest with the promise, and blames shade only if it did the most harm.
+pub fn verdict(promised: Size, harvest: Size, unshaded: Size) -> Verdict {
+  claim if result is :sagged | :collapsed { harvest < promised and harvest < unshaded }
+
+  if harvest * 10 >= promised * 9 { return :held }
+  if unshaded - harvest <= promised - unshaded { return :weathered }
+  if harvest * 3 >= promised * 2 { :sagged } else { :collapsed }
+}
+
+pub fn Fad.verdict(self) -> Verdict { verdict(@packet.harvest, @harvest, @unshaded) }
+
+test verdict {
+  1000, 1200, 1300 => :held
+  1000, 900, 1000  => :held
+  1000, 700, 750   => :weathered
+  1000, 700, 1000  => :sagged
+  1000, 600, 1000  => :collapsed
+  1000, 500, 600   => :weathered
+  0, 0, 0          => :held
+}

@@ -1,0 +1,172 @@
+// The report on a season, which comes before its packet. It words facts that other modules find.
+import ./contest { Round }
+import ./fad { Fad }
+import ./voice { Voice }
+import ./habits
+
+pub const width = 72
+
+// All that a report has to tell, apart from the round itself.
+pub data News { fad: Fad? }
+
+// Collects the events that a report cites, to print as its footnotes.
+type Footnotes { notes: List<Text> = [] }
+
+fn Footnotes.cite(edit self, note: Str) -> Text {
+  @notes.push_unique(note)
+  "[{1 + (@notes.find_where(each => each == note) else panic("it was just added"))}]"
+}
+
+fn Footnotes.typed(self) -> Text {
+  var text = ""
+  for at, note in @notes {
+    for row, line in voice.wrap(note, width - 6) {
+      text.add((if row == 0 { "[{at + 1}] " } else { "" }).pad_start(6) + line + "\n")
+    }
+  }
+
+  text
+}
+
+pub fn paragraph(text: Str) -> Text { voice.wrap(text, width).join("\n") + "\n" }
+
+fn ordinal(number: Int) -> Text {
+  suffix = match if 11 <= number % 100 <= 13 { 0 } else { number % 10 } {
+    1 => "st"
+    2 => "nd"
+    3 => "rd"
+    else => "th"
+  }
+
+  "{number}{suffix}"
+}
+
+fn weather(round: Round, edit speaker: Voice) -> Text {
+  climate = round.season.climate
+  days = round.season.skies.count(sky => sky == climate.usual).with_noun("day")
+  stings = round.season.diaries.sum(each => each.count_of(:stung)).with_noun("sting")
+  speaker.pick(climate.name, match climate {
+    :fair => [
+      "Fair weather, clear on {days}.",
+      "Clear skies on {days}, and no excuses.",
+      "A mild season, with {days} of clear sun.",
+    ]
+    :hot => ["A furnace of a season: {days} of blazing sun.", "Heat. The sun blazed for {days}."]
+    :misty => ["Morning mist on {days}.", "Mist sat on the lake until noon on {days}."]
+    :wet => ["Afternoon squalls on {days}.", "A wet season. It poured after lunch on {days}."]
+    :hungry => [
+      "The anemones were hungry: {stings}.",
+      "A bumper season for anemones, with {stings}.",
+    ]
+  })
+}
+
+fn opening(round: Round) -> Text {
+  faithful = round.lanes_using(habits.tradition).size
+  "Of {round.growers.size} growers, {faithful} chased the sun just as their mothers had, and in much the same spot."
+}
+
+fn uptake(craze: Fad, edit speaker: Voice) -> Text {
+  variety = craze.packet.variety
+  now = craze.followers.with_noun("grower")
+  before = craze.followers_before
+  if craze.was_soggy {
+    return "Last season's rain pulped most of the {variety} packets, and the method had {now}."
+  }
+
+  if craze.followers <= before + 2 { return "{variety} found few takers, and had {now}." }
+  speaker.pick("uptake", [
+    "Everybody had read about {variety}. It went from {before} to {now} overnight.",
+    "{variety} sold out. Where there had been {before}, there were now {now}, each sure of an edge.",
+    "{variety} was all the rage: {now} swore by it, up from {before}.",
+    "The {variety} packet went from tentacle to tentacle, until {now} had the secret to themselves.",
+    "No fewer than {now} decided, quite independently, on {variety}.",
+  ])
+}
+
+fn outcome(craze: Fad, edit notes: Footnotes, edit speaker: Voice) -> Text {
+  promised = craze.packet.harvest.with_commas()
+  harvest = craze.harvest.with_commas()
+  figures = "Promised {promised} grains, its growers averaged {harvest}."
+  verdict = craze.verdict()
+  if verdict == :held { return "{figures} For once, the advice was sound." }
+  if verdict == :weathered {
+    return "{figures} It was the season's fault more than the crowd's."
+  }
+
+  crush = craze.crush else panic("shade only costs a grower who basks")
+  cited = notes.cite(crush.note())
+  scene = if verdict == :sagged {
+    speaker.pick("sagged", ["It got snug {cited}.", "There was some jostling {cited}."])
+  } else {
+    speaker.pick("collapsed", [
+      "They stacked up like saucers {cited}.",
+      "From below, it looked like an eclipse {cited}.",
+      "Each found the spot exactly as described, under the others {cited}.",
+      "They arrived together and put out the sun {cited}.",
+      "The result was a sort of trifle {cited}.",
+      "Those at the bottom heard that the weather was lovely {cited}.",
+    ])
+  }
+
+  "{scene} {figures} Unshaded, they would have had {craze.unshaded.with_commas()}."
+}
+
+fn authors_fate(craze: Fad, edit speaker: Voice) -> Text {
+  author = craze.packet.champion
+  place = ordinal(craze.author_place)
+  if craze.author_place == 1 { return "" }
+  if craze.author_place <= 10 { return "{author} slipped to {place}." }
+  speaker.pick("author", [
+    "{author}, who wrote the packet, came {place}.",
+    "{author} followed her own advice into {place} place.",
+    "{author} finished {place}, and was asked for autographs.",
+    "{author} came {place}, and blames the printer.",
+  ])
+}
+
+fn headline(round: Round, news: News, edit speaker: Voice) -> Text {
+  craze = news.fad else return "The contest opens"
+  variety = craze.packet.variety
+  if craze.author_place == 1 { return "{round.packet.champion} again" }
+  if craze.verdict() != :collapsed { return "{round.packet.champion} takes the prize" }
+  speaker.pick("headline", [
+    "The {variety} craze",
+    "Too much {variety}",
+    "{variety} goes dark",
+    "The {variety} bubble",
+  ])
+}
+
+pub fn typed(round: Round, news: News, edit speaker: Voice) -> Text {
+  var notes = Footnotes {}
+  title = "Season {round.number}: {headline(round, news, edit speaker)}".upper_ascii()
+  var blocks: List<Text> = ["{title}\n{"-".repeat(title.size)}\n"]
+  var lead: List<Text> = [weather(round, edit speaker)]
+  if news.fad is some(craze) {
+    lead.push(uptake(craze, edit speaker))
+    lead.push(outcome(craze, edit notes, edit speaker))
+    lead.push(authors_fate(craze, edit speaker))
+  } else {
+    lead.push(opening(round))
+  }
+
+  blocks.push(paragraph(lead.join(" ")))
+  if not notes.notes.is_empty() { blocks.push(notes.typed()) }
+  blocks.join("\n")
+}
+
+test ordinal {
+  1  => "1st"
+  2  => "2nd"
+  11 => "11th"
+  13 => "13th"
+  23 => "23rd"
+  30 => "30th"
+}
+
+test "an event that's cited twice has one footnote" {
+  var notes = Footnotes {}
+  expect ["a", "b", "a"].map(note => notes.cite(note)).join("") == "[1][2][1]"
+  expect notes.typed() == "  [1] a\n  [2] b\n"
+}
