@@ -9,6 +9,8 @@ import ./habits
 
 pub const lanes = 36
 
+pub fn all_lanes() -> List<Int> { List.filled_by(lanes, lane => lane) }
+
 // A season that has been swum and judged. A grower has the same lane as her diary.
 pub type Round {
   pub readonly number: Int,
@@ -26,10 +28,14 @@ pub type Round {
 
 pub fn Round.harvest(self, lane: Int) -> Int { @season.diaries[lane].harvest }
 
+pub fn Round.runner_up(self) -> Int {
+  all_lanes().first_where(lane => @season.place_of(lane) == 2) else panic("every place is taken")
+}
+
 pub fn Round.lane_of(self, name: Str) -> Int? { @growers.find_where(each => each.name == name) }
 
 pub fn Round.lanes_using(self, method: habits.Method) -> List<Int> {
-  List.filled_by(@growers.size, lane => lane).filter(lane => @growers[lane].method == method)
+  all_lanes().filter(lane => @growers[lane].method == method)
 }
 
 pub type Contest { rng: random.Rng, registry: Registry }
@@ -49,7 +55,8 @@ pub fn Contest.first_round(edit self) -> Round {
 
 pub fn Contest.round_after(edit self, last: Round) -> Round {
   number = last.number + 1
-  market = Market { packet: last.packet, is_soggy: last.season.climate == :wet }
+  runner_up = last.harvest(last.runner_up())
+  market = Market { packet: last.packet, runner_up, is_soggy: last.season.climate == :wet }
   var growers = copy last.growers
   for lane, edit each in growers {
     var harvest = last.harvest(lane)

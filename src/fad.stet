@@ -8,6 +8,7 @@ pub type Verdict = held | weathered | sagged | collapsed
 pub data Fad {
   packet: Packet,
   was_soggy: Bool,
+  margin: Int,
 
   // How many swam by the method in the packet's own season, and how many do now.
   followers_before: Int,
@@ -43,6 +44,7 @@ pub fn Fad.new(last: Round, round: Round) -> Fad {
   Fad {
     packet: last.packet,
     was_soggy: last.season.climate == :wet,
+    margin: last.packet.harvest - last.harvest(last.runner_up()),
     followers_before: last.lanes_using(last.packet.method).size,
     followers: lanes.size,
     harvest: lanes.sum(lane => round.harvest(lane)) / lanes.size,

@@ -57,13 +57,20 @@ fn Grower.tinker(edit self, season: Int, edit rng: random.Rng) {
   @adopt(method, :tinkered(from), season)
 }
 
-// What's on offer before a season. After a wet one, most copies of the packet are pulp.
-pub data Market { packet: Packet, is_soggy: Bool }
+// What's on offer before a season. `runner_up` is the second best harvest of the packet's season.
+// After a wet one, most copies of the packet are pulp.
+pub data Market { packet: Packet, runner_up: Int, is_soggy: Bool }
+
+fn gain(from: Int, to: Int) -> F64 { F64(to - from) / F64(max(from, 1)) }
+
+// A narrow win gets little talk, and one by 6 percent is all that anyone talks about.
+fn Market.fame(self) -> F64 {
+  if @is_soggy { 0.12 } else { min(0.1 + 15.0 * gain(@runner_up, @packet.harvest), 1.0) }
+}
 
 // A promise of half as much again as her own harvest is as tempting as any.
 fn Market.temptation(self, harvest: Int) -> F64 {
-  gain = F64(@packet.harvest - harvest) / F64(max(harvest, 1))
-  min(2.0 * gain, 1.0) * if @is_soggy { 0.15 } else { 1.0 }
+  @fame() * min(2.0 * gain(harvest, @packet.harvest), 1.0)
 }
 
 // Settles her method for the season after the packet's, given her last harvest.

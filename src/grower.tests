@@ -5,7 +5,7 @@ const glory = Method { rising: :early, route: :eastern, nerve: :wary, depth: :su
 fn market_for(is_soggy: Bool) -> Market {
   var rng = random.new(1)
   diary = season.swim([glory], :fair, edit rng).diaries[0]
-  Market { packet: Packet(3, "Early Glory", "Mabel", diary), is_soggy }
+  Market { packet: Packet(3, "Early Glory", "Mabel", diary), runner_up: 5000, is_soggy }
 }
 
 // A hundred growers of one temper, after they've seen the packet.
@@ -34,6 +34,12 @@ test "a packet sells badly if it's soggy, and not at all if it promises no more"
   expect buyers(readers(:follower, 5000, market_for(true))) < 25
   market = market_for(false)
   expect buyers(readers(:follower, market.packet.harvest, market)) == 0
+}
+
+test "a narrow win sells few packets" {
+  market = market_for(false)
+  narrow = Market { ..market, runner_up: market.packet.harvest - 1 }
+  expect 0 < buyers(readers(:follower, 5000, narrow)) < 25
 }
 
 test "a tinkerer changes one habit, and a contrarian defies most of the packet" {

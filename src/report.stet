@@ -1,5 +1,5 @@
 // The report on a season, which comes before its packet. It words facts that other modules find.
-import ./contest { Round }
+import ./contest { Round, lanes }
 import ./fad { Fad }
 import ./voice { Voice }
 import ./habits
@@ -74,7 +74,23 @@ fn uptake(craze: Fad, edit speaker: Voice) -> Text {
     return "Last season's rain pulped most of the {variety} packets, and the method had {now}."
   }
 
-  if craze.followers <= before + 2 { return "{variety} found few takers, and had {now}." }
+  if craze.followers <= max(before, 8) {
+    margin = craze.margin.with_noun("grain")
+    return speaker.pick("few takers", [
+      "{variety} had won by {margin}, and the lake was unmoved. It had {now}.",
+      "Trade in {variety} was slow, with {now}.",
+      "{variety} remained a connoisseur's choice, with {now}.",
+    ])
+  }
+
+  if craze.followers < lanes / 2 {
+    return speaker.pick("some takers", [
+      "{variety} caught on with {now}, up from {before}.",
+      "The smart set took up {variety}, and the smart set was {now}.",
+      "{variety} sold briskly, and went from {before} to {now}.",
+    ])
+  }
+
   speaker.pick("uptake", [
     "Everybody had read about {variety}. It went from {before} to {now} overnight.",
     "{variety} sold out. Where there had been {before}, there were now {now}, each sure of an edge.",
