@@ -1,5 +1,7 @@
 // The report on a season, which comes before its packet. It words facts that other modules find.
+import ./chart
 import ./contest { Round, lanes }
+import ./event
 import ./fad { Fad }
 import ./voice { Voice }
 import ./habits
@@ -141,6 +143,79 @@ fn authors_fate(craze: Fad, edit speaker: Voice) -> Text {
   ])
 }
 
+fn crowd_chart(round: Round, craze: Fad) -> Text? {
+  crush = try craze.crush
+  if craze.verdict() != :collapsed { return none }
+  when = "Day {crush.entry.day}, {event.clock(crush.entry.hour)}."
+  key = "    {when}  O the fad   @ this season's champion   . others"
+  "{chart.draw(round, crush.at, craze.packet.method)}{key}\n"
+}
+
+// How the champion came by her method.
+fn champions_story(round: Round, news: News, edit speaker: Voice) -> Text {
+  champion = round.growers[round.winner]
+  name = champion.name
+  if news.fad is some(craze) and craze.author_place == 1 {
+    return "{name} changed nothing and won again, which is thought to be in poor taste."
+  }
+
+  when = if champion.since == round.number { "this season" } else { "in season {champion.since}" }
+  match champion.origin {
+    :raised => speaker.pick("raised", [
+      "{name} has never changed a habit in her life, and it has finally paid.",
+      "The prize went to {name}, who still swims as her mother did.",
+    ])
+    :bought(variety) if champion.since == round.number =>
+      "{name} bought {variety} like the rest, and made it work."
+    :bought(variety) => speaker.pick("bought", [
+      "{name} took up {variety} {when}, and was too idle to give it up.",
+      "Nobody had told {name} that {variety} was over.",
+      "{name} was still growing {variety}, to the embarrassment of her friends.",
+    ])
+    :tinkered(from) => {
+      change = "\"{champion.method.departures_from(from).join(" ")}\""
+      speaker.pick("tinkered", [
+        "{name} changed one habit {when}, and was laughed at for it: {change}",
+        "Meanwhile there was {name}, who {when} had an idea: {change}",
+        "{name} can't leave a method alone. Her amendment {when}: {change}",
+        "The prize went to {name}, for a whim that took her {when}: {change}",
+      ])
+    }
+    :defied(variety) => speaker.pick("defied", [
+      "{name} read the {variety} packet {when}, and did otherwise on principle.",
+      "{name} has been doing whatever {variety} doesn't, and calls it a philosophy.",
+      "Over in the unfashionable water was {name}, still making a point about {variety}.",
+    ])
+  }
+}
+
+fn champions_result(round: Round, edit speaker: Voice) -> Text {
+  others = round.lanes_using(round.packet.method).size - 1
+  company = match others {
+    0 => speaker.pick("alone", [
+      "Nobody else swam that way.",
+      "She had the method to herself.",
+      "She was a school of one.",
+    ])
+    1 => "Just one other swam that way."
+    else => "{others} others swam that way."
+  }
+
+  entries = round.season.diaries[round.winner].entries
+  sunny = entries.count(entry => entry.caught() > 0)
+  open = entries.count(entry => entry.caught() > 0 and entry.deed is :basked(at) and at.above == 0)
+  second = round.runner_up()
+  margin = round.packet.harvest - round.harvest(second)
+  rival = round.growers[second].name
+  result = if margin == 0 {
+    "tied with {rival}, but had signed the register first"
+  } else {
+    "beat {rival} by {margin.with_noun("grain")}"
+  }
+
+  "{company} She had open sky for {open} of her {sunny} hours in the sun, and {result}."
+}
+
 fn headline(round: Round, news: News, edit speaker: Voice) -> Text {
   craze = news.fad else return "The contest opens"
   variety = craze.packet.variety
@@ -168,6 +243,9 @@ pub fn typed(round: Round, news: News, edit speaker: Voice) -> Text {
   }
 
   blocks.push(paragraph(lead.join(" ")))
+  if news.fad is some(craze) and crowd_chart(round, craze) is some(drawn) { blocks.push(drawn) }
+  story = champions_story(round, news, edit speaker)
+  blocks.push(paragraph("{story} {champions_result(round, edit speaker)}"))
   if not notes.notes.is_empty() { blocks.push(notes.typed()) }
   blocks.join("\n")
 }

@@ -115,6 +115,18 @@ def check_fad(prose, notes, packet, log):
         seen["collapse"] += 1
 
 
+def check_win(prose, packet, growers):
+    rows = [row for row in growers[packet.champion] if row.caught > 0]
+    found = re.search(rf"open sky for (\d+) of her (\d+) hours in the sun, and (?:beat|tied with) {NAME}"
+                      r"(?: by ([\d,]+))?", prose)
+    assert (int(found[1]), int(found[2])) == (sum(row.above == 0 for row in rows), len(rows)), prose
+    second = sorted(map(harvest, growers.values()))[-2]
+    assert harvest(growers[found[3]]) == second == packet.harvest - number(found[4] or "0"), prose
+    others = re.search(r"(\d+) others? swam that way", prose.replace("Just one", "1"))
+    alike = sum(habits(rows) == packet.directions for rows in growers.values())
+    assert alike == 1 + (int(others[1]) if others else 0), prose
+
+
 def audit(seed):
     chronicle, log = run("--seed", seed), read_log(seed)
     packets = read_packets(chronicle)
@@ -124,6 +136,7 @@ def audit(seed):
         check_packet(packet, log[season])
         prose, notes = reports[season]
         assert set(map(int, re.findall(r"\[(\d+)\]", prose))) == set(notes), prose
+        check_win(prose, packet, log[season])
         if season > 1:
             check_fad(prose, notes, packets[season - 1], log)
 
