@@ -5,6 +5,7 @@ import ./fad { Fad }
 import ./logbook
 import ./report { News }
 import ./season
+import ./upset
 import ./voice { Voice }
 
 pub type Seasons = Int where it >= 1, "must be at least 1"
@@ -12,12 +13,12 @@ pub type Seasons = Int where it >= 1, "must be at least 1"
 fn each_round<E>(seed: Int, seasons: Seasons, tell: fn(Round, News) fails E) {
   var contest = Contest(seed)
   var round = contest.first_round()
-  var news = News { fad: none }
+  var news = News { fad: none, upset: upset.find(round) }
   loop {
     tell(round, news)
     if round.number == seasons { return }
     next = contest.round_after(round)
-    news = News { fad: Fad(round, next) }
+    news = News { fad: Fad(round, next), upset: upset.find(next) }
     round = next
   }
 }

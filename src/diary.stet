@@ -81,3 +81,9 @@ pub fn Diary.live_hour(edit self, now: Now, edit water: Water, edit rng: random.
 pub fn Diary.count_of(self, mishap: Mishap) -> Int {
   @entries.count(entry => entry.deed is :hurt(kind, _) and kind == mishap)
 }
+
+pub fn Diary.harvest_on(self, day: Int) -> Int {
+  @entries[(day - 1) * lake.hours_per_day..day * lake.hours_per_day].sum(
+    entry => Int(entry.caught())
+  )
+}

@@ -37,3 +37,29 @@ pub fn Sighting.note(self) -> Text {
     }
   }
 }
+
+// The day on which one grower overtook another.
+pub type Passing {
+  season: Int,
+  pub readonly day: Int,
+  chaser: Text,
+  pub readonly leader: Text,
+  chaser_caught: Int,
+  leader_caught: Int,
+}
+
+pub fn Passing.new(round: Round, day: Int, chaser: Int, leader: Int) -> Passing {
+  Passing {
+    season: round.number,
+    day,
+    chaser: round.growers[chaser].name,
+    leader: round.growers[leader].name,
+    chaser_caught: round.season.diaries[chaser].harvest_on(day),
+    leader_caught: round.season.diaries[leader].harvest_on(day),
+  }
+}
+
+pub fn Passing.note(self) -> Text {
+  caught = "{@chaser} catches {@chaser_caught.with_noun("glint")} to {@leader}'s {@leader_caught}"
+  "Season {@season}, day {@day}: {caught}, and takes the lead."
+}

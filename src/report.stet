@@ -3,13 +3,14 @@ import ./chart
 import ./contest { Round, lanes }
 import ./event
 import ./fad { Fad }
+import ./upset { Upset }
 import ./voice { Voice }
 import ./habits
 
 pub const width = 72
 
 // All that a report has to tell, apart from the round itself.
-pub data News { fad: Fad? }
+pub data News { fad: Fad?, upset: Upset? }
 
 // Collects the events that a report cites, to print as its footnotes.
 type Footnotes { notes: List<Text> = [] }
@@ -30,7 +31,10 @@ fn Footnotes.typed(self) -> Text {
   text
 }
 
-pub fn paragraph(text: Str) -> Text { voice.wrap(text, width).join("\n") + "\n" }
+// A citation stays on the line of the word before it.
+pub fn paragraph(text: Str) -> Text {
+  voice.wrap(text.replace(" [", "_["), width).join("\n").replace("_[", " [") + "\n"
+}
 
 fn ordinal(number: Int) -> Text {
   suffix = match if 11 <= number % 100 <= 13 { 0 } else { number % 10 } {
@@ -216,10 +220,30 @@ fn champions_result(round: Round, edit speaker: Voice) -> Text {
   "{company} She had open sky for {open} of her {sunny} hours in the sun, and {result}."
 }
 
+fn upset_story(turn: Upset, edit notes: Footnotes, edit speaker: Voice) -> Text {
+  leader = turn.passing.leader
+  reign = "{leader} had led for {turn.days_in_front} days"
+  hopes = speaker.pick("upset", [
+    "An upset! {reign}, and had sat for her portrait.",
+    "It was an upset. {reign}, and had a variety name picked out.",
+    "An upset, too: {reign}, and was rehearsing her modesty.",
+  ])
+
+  day = turn.passing.day
+  if turn.mishap is some(sighting) and sighting.entry.deed is :hurt(mishap, _) {
+    blow = if mishap == :stung { "an anemone had a word" } else { "the sun cooked her" }
+    return "{hopes} Then {blow} {notes.cite(sighting.note())}, and on day {day} she was passed "
+      + "{notes.cite(turn.passing.note())}."
+  }
+
+  "{hopes} On day {day} she was simply outgrown {notes.cite(turn.passing.note())}."
+}
+
 fn headline(round: Round, news: News, edit speaker: Voice) -> Text {
   craze = news.fad else return "The contest opens"
   variety = craze.packet.variety
   if craze.author_place == 1 { return "{round.packet.champion} again" }
+  if news.upset is some(turn) { return "{turn.passing.leader} pipped" }
   if craze.verdict() != :collapsed { return "{round.packet.champion} takes the prize" }
   speaker.pick("headline", [
     "The {variety} craze",
@@ -246,6 +270,10 @@ pub fn typed(round: Round, news: News, edit speaker: Voice) -> Text {
   if news.fad is some(craze) and crowd_chart(round, craze) is some(drawn) { blocks.push(drawn) }
   story = champions_story(round, news, edit speaker)
   blocks.push(paragraph("{story} {champions_result(round, edit speaker)}"))
+  if news.upset is some(turn) {
+    blocks.push(paragraph(upset_story(turn, edit notes, edit speaker)))
+  }
+
   if not notes.notes.is_empty() { blocks.push(notes.typed()) }
   blocks.join("\n")
 }

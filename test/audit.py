@@ -127,6 +127,30 @@ def check_win(prose, packet, growers):
     assert alike == 1 + (int(others[1]) if others else 0), prose
 
 
+def check_upset(prose, notes, packet, log):
+    growers = log[packet.number]
+
+    def caught(name, first_day, last_day):
+        return harvest(row for row in growers[name] if first_day <= row.day <= last_day)
+
+    def leads(name, day):
+        return caught(name, 1, day) == max(caught(other, 1, day) for other in growers)
+
+    leader, reign = re.search(rf"{NAME} had led for (\d+) days", prose).groups()
+    day, cited = map(int, re.search(r"[Oo]n day (\d+) she was [a-z ]+ \[(\d+)\]", prose).groups())
+    assert all(leads(leader, past) for past in range(day - int(reign), day)), prose
+    assert all(leads(packet.champion, later) for later in range(day, 29)), prose
+    assert notes[cited].replace(",", "") == (
+        f"Season {packet.number} day {day}: {packet.champion} catches {caught(packet.champion, day, day)} "
+        f"glints to {leader}'s {caught(leader, day, day)} and takes the lead."), notes
+    if blow := re.search(r"Then (an anemone|the sun) [a-z ]+ \[(\d+)\]", prose):
+        row = check_sighting(notes[int(blow[2])], log)
+        assert (row.season, row.grower) == (packet.number, leader) and day - row.day in (0, 1), prose
+        assert row.deed == ("stung" if blow[1] == "an anemone" else "scorched"), prose
+        seen["mishap"] += 1
+    seen["upset"] += 1
+
+
 def audit(seed):
     chronicle, log = run("--seed", seed), read_log(seed)
     packets = read_packets(chronicle)
@@ -137,6 +161,8 @@ def audit(seed):
         prose, notes = reports[season]
         assert set(map(int, re.findall(r"\[(\d+)\]", prose))) == set(notes), prose
         check_win(prose, packet, log[season])
+        if " upset" in prose:
+            check_upset(prose, notes, packet, log)
         if season > 1:
             check_fad(prose, notes, packets[season - 1], log)
 
@@ -147,4 +173,4 @@ for seed in SEEDS:
 
 # A check that never ran has shown nothing.
 print(seen)
-assert all(seen[kind] >= 10 for kind in ["packet", "collapse"])
+assert all(seen[kind] >= 10 for kind in ["packet", "collapse", "upset", "mishap"])
