@@ -1,25 +1,20 @@
 // Runs the contest, and writes it out a season at a time.
 import random
-import ./contest { Contest, Round }
-import ./fad { Fad }
+import ./contest { Round }
+import ./history { History, News }
 import ./logbook
-import ./report { News }
+import ./report
 import ./season
-import ./upset
 import ./voice { Voice }
 
 pub type Seasons = Int where it >= 1, "must be at least 1"
 
 fn each_round<E>(seed: Int, seasons: Seasons, tell: fn(Round, News) fails E) {
-  var contest = Contest(seed)
-  var round = contest.first_round()
-  var news = News { fad: none, upset: upset.find(round) }
+  var history = History(seed)
   loop {
-    tell(round, news)
-    if round.number == seasons { return }
-    next = contest.round_after(round)
-    news = News { fad: Fad(round, next), upset: upset.find(next) }
-    round = next
+    tell(history.round, history.news)
+    if history.round.number == seasons { return }
+    history.advance()
   }
 }
 

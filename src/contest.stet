@@ -38,6 +38,22 @@ pub fn Round.lanes_using(self, method: habits.Method) -> List<Int> {
   all_lanes().filter(lane => @growers[lane].method == method)
 }
 
+// Whether a grower swims next season. A champion always stays on to defend her title.
+pub fn Round.stays_on(self, lane: Int) -> Bool {
+  @growers[lane].last_season > @number or lane == @winner
+}
+
+// A grower who means to take another's light.
+pub data Pursuit { pursuer: Text, quarry: Text }
+
+// If both are alive, the pursuer takes her quarry's method, but rides the surface.
+fn Pursuit.begin(self, edit growers: List<Grower>, number: Int) {
+  pursuer = growers.find_where(each => each.name == @pursuer) else return
+  quarry = growers.find_where(each => each.name == @quarry) else return
+  method = habits.Method { ..growers[quarry].method, depth: :surface }
+  growers[pursuer].adopt(method, :pursued(@quarry), number)
+}
+
 pub type Contest { rng: random.Rng, registry: Registry }
 
 pub fn Contest.new(seed: Int) -> Contest {
@@ -53,16 +69,14 @@ pub fn Contest.first_round(edit self) -> Round {
   @play(1, growers)
 }
 
-pub fn Contest.round_after(edit self, last: Round) -> Round {
+pub fn Contest.round_after(edit self, last: Round, pursuits: [Pursuit]) -> Round {
   number = last.number + 1
   runner_up = last.harvest(last.runner_up())
   market = Market { packet: last.packet, runner_up, is_soggy: last.season.climate == :wet }
   var growers = copy last.growers
   for lane, edit each in growers {
     var harvest = last.harvest(lane)
-
-    // A champion always stays on to defend her title.
-    if each.last_season < number and lane != last.winner {
+    if not last.stays_on(lane) {
       each = grower.hatch(@registry.name_grower(), number, edit @rng)
       harvest = 0
     }
@@ -70,6 +84,7 @@ pub fn Contest.round_after(edit self, last: Round) -> Round {
     each.reconsider(harvest, market, edit @rng)
   }
 
+  for pursuit in pursuits { pursuit.begin(edit growers, number) }
   @play(number, growers)
 }
 

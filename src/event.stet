@@ -63,3 +63,42 @@ pub fn Passing.note(self) -> Text {
   caught = "{@chaser} catches {@chaser_caught.with_noun("glint")} to {@leader}'s {@leader_caught}"
   "Season {@season}, day {@day}: {caught}, and takes the lead."
 }
+
+// The hours of daylight in one season that one grower spent between another and the sun.
+pub type Shading {
+  pub readonly season: Int,
+  pub readonly over: Text,
+  pub readonly under: Text,
+  pub readonly hours: Int,
+  first: Entry,
+}
+  claim @hours > 0
+
+fn is_shading(over: Entry, under: Entry) -> Bool {
+  :basked(upper) = over.deed else return false
+  :basked(lower) = under.deed else return false
+  upper.patch == lower.patch and upper.above < lower.above and upper.caught > 0
+}
+
+// Returns none if it never happened.
+pub fn shading(round: Round, over: Int, under: Int) -> Shading? {
+  var hours = 0, first: Entry? = none
+  for at, entry in round.season.diaries[over].entries {
+    if not is_shading(entry, round.season.diaries[under].entries[at]) { continue }
+    hours += 1
+    if first is none { first = entry }
+  }
+
+  Shading {
+    season: round.number,
+    over: round.growers[over].name,
+    under: round.growers[under].name,
+    hours,
+    first: try first,
+  }
+}
+
+pub fn Shading.note(self) -> Text {
+  start = "day {@first.day}, {clock(@first.hour)}"
+  "Season {@season}, from {start}: {@over} shades {@under} for {@hours.with_noun("hour")} in all."
+}

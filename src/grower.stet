@@ -13,7 +13,12 @@ pub table Temper | credulity: F64 | restlessness: F64 {
 }
 
 // How she came by her method.
-pub type Origin = raised | bought(variety: Text) | tinkered(from: Method) | defied(variety: Text)
+pub type Origin =
+  | raised
+  | bought(variety: Text)
+  | tinkered(from: Method)
+  | defied(variety: Text)
+  | pursued(quarry: Text)
 
 pub data Grower {
   name: Text,

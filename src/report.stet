@@ -3,14 +3,14 @@ import ./chart
 import ./contest { Round, lanes }
 import ./event
 import ./fad { Fad }
+import ./grudge { Development }
+import ./history { News }
+import ./names { familiar }
 import ./upset { Upset }
 import ./voice { Voice }
 import ./habits
 
 pub const width = 72
-
-// All that a report has to tell, apart from the round itself.
-pub data News { fad: Fad?, upset: Upset? }
 
 // Collects the events that a report cites, to print as its footnotes.
 type Footnotes { notes: List<Text> = [] }
@@ -185,6 +185,7 @@ fn champions_story(round: Round, news: News, edit speaker: Voice) -> Text {
         "The prize went to {name}, for a whim that took her {when}: {change}",
       ])
     }
+    :pursued(quarry) => "{name} only took up her method to annoy {quarry}, and it came up roses."
     :defied(variety) => speaker.pick("defied", [
       "{name} read the {variety} packet {when}, and did otherwise on principle.",
       "{name} has been doing whatever {variety} doesn't, and calls it a philosophy.",
@@ -239,6 +240,58 @@ fn upset_story(turn: Upset, edit notes: Footnotes, edit speaker: Voice) -> Text 
   "{hopes} On day {day} she was simply outgrown {notes.cite(turn.passing.note())}."
 }
 
+fn new_grudge(
+  motive: grudge.Motive,
+  cause: event.Shading,
+  cited: Str,
+  edit speaker: Voice,
+) -> Text {
+  (holder, enemy, hours) = (cause.under, cause.over, cause.hours)
+  speaker.pick(motive.name, match motive {
+    :robbed => [
+      "{holder} spent {hours} hours in the champion's shade {cited}, and did not applaud.",
+      "{holder} maintains that {enemy} won by lying on her for {hours} hours {cited}. They are not speaking.",
+    ]
+    :betrayed => [
+      "{holder} will not forget {enemy}, who bought her packet and then sat on her for {hours} hours {cited}.",
+      "Of all her customers, {holder} blames {enemy}: {hours} hours, right overhead {cited}.",
+      "{holder} has sworn vengeance on {enemy}, a reader whose underside she studied for {hours} hours {cited}.",
+      "{enemy} says that {hours} hours on top of {holder} {cited} was a tribute. {familiar(holder)} has made a note.",
+    ]
+    :avenged => [
+      "{holder} considers the revenge excessive {cited}, and it is now a feud.",
+      "{holder} has kept her own count {cited}, and it is now her turn.",
+    ]
+  })
+}
+
+fn grudge_story(news: Development, edit notes: Footnotes, edit speaker: Voice) -> Text {
+  cause = news.grudge.cause
+  (holder, enemy) = (cause.under, cause.over)
+  cited = notes.cite(cause.note())
+  score = "{news.grudge.hours_repaid.with_noun("hour")} of shade for {cause.hours}"
+  match news.turn {
+    :born => new_grudge(news.grudge.motive, cause, cited, edit speaker)
+    :nursed => speaker.pick("nursed", [
+      "{holder} now goes wherever {enemy} goes {cited}, and has returned {score}.",
+      "{holder} keeps happening to be above {enemy} {cited}: so far, {score}.",
+      "In the matter of {holder} against {enemy} {cited}, it stands at {score}.",
+    ])
+    :repaid(revenge) => {
+      paid = "{score} {notes.cite(revenge.note())}"
+      speaker.pick("repaid", [
+        "{holder} is even with {enemy} {cited}, at {paid}.",
+        "{holder} has paid back {enemy} {cited}, with {paid}, and feels ten days younger.",
+        "{holder} closed her account with {enemy} {cited}: {paid}.",
+      ])
+    }
+    :forgiven => "As champion, {holder} can afford to forgive {enemy} {cited}, and does so loudly."
+    :buried(name) if name == holder =>
+      "{holder} has died, and took her grudge against {enemy} {cited} to the bottom."
+    :buried(_) => "{enemy} has died, which {holder} regards as cheating {cited}."
+  }
+}
+
 fn headline(round: Round, news: News, edit speaker: Voice) -> Text {
   craze = news.fad else return "The contest opens"
   variety = craze.packet.variety
@@ -274,6 +327,8 @@ pub fn typed(round: Round, news: News, edit speaker: Voice) -> Text {
     blocks.push(paragraph(upset_story(turn, edit notes, edit speaker)))
   }
 
+  gossip = news.grudges.map(each => grudge_story(each, edit notes, edit speaker))
+  if not gossip.is_empty() { blocks.push(paragraph(gossip.join(" "))) }
   if not notes.notes.is_empty() { blocks.push(notes.typed()) }
   blocks.join("\n")
 }

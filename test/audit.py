@@ -25,6 +25,10 @@ def number(text):
     return int(text.replace(",", ""))
 
 
+def hour_of(clock):
+    return 12 if clock == "noon" else int(clock[:-3]) + 12 * clock.endswith("pm")
+
+
 def read_log(seed):
     """Returns each grower's rows, by season and then by name."""
     log = collections.defaultdict(lambda: collections.defaultdict(list))
@@ -90,7 +94,7 @@ def read_reports(chronicle):
 
 def check_sighting(note, log):
     found = re.fullmatch(rf"Season (\d+), day (\d+), (noon|\d+ [ap]m), ([\w ]+): {NAME} (.*)\.", note)
-    hour = 12 if found[3] == "noon" else int(found[3][:-3]) + 12 * found[3].endswith("pm")
+    hour = hour_of(found[3])
     (row,) = [row for row in log[int(found[1])][found[5]] if (row.day, row.hour) == (int(found[2]), hour)]
     assert row.patch == found[4], note
     if row.deed == "basked":
@@ -151,6 +155,30 @@ def check_upset(prose, notes, packet, log):
     seen["upset"] += 1
 
 
+def shaded_hours(growers, over, under):
+    upper = {(row.day, row.hour): row for row in growers[over] if row.caught > 0}
+    return [when for row in growers[under] if (when := (row.day, row.hour)) in upper
+            and row.deed == "basked" and row.patch == upper[when].patch and row.above > upper[when].above]
+
+
+def check_grudges(prose, notes, season, log):
+    for cited, note in notes.items():
+        found = re.fullmatch(rf"Season (\d+), from day (\d+), (.+): {NAME} shades {NAME} for (\d+) hours? in all\.", note)
+        if not found:
+            assert " shades " not in note, note
+            continue
+        began, over, under, hours = int(found[1]), found[4], found[5], int(found[6])
+        shaded = shaded_hours(log[began], over, under)
+        assert began <= season and len(shaded) == hours and shaded[0] == (int(found[2]), hour_of(found[3])), note
+        sentence = re.search(rf"[^.]*\[{cited}\][^.]*", prose.replace("No.", "No"))[0]
+        assert under.replace("No.", "No") in sentence, prose
+        if began < season and (score := re.search(r"(\d+) hours? of shade for (\d+)", sentence)):
+            repaid = sum(len(shaded_hours(log[later], under, over)) for later in range(began + 1, season + 1))
+            assert (int(score[1]), int(score[2])) == (repaid, hours), prose
+            seen["revenge"] += 1
+        seen["grudge"] += 1
+
+
 def audit(seed):
     chronicle, log = run("--seed", seed), read_log(seed)
     packets = read_packets(chronicle)
@@ -163,6 +191,7 @@ def audit(seed):
         check_win(prose, packet, log[season])
         if " upset" in prose:
             check_upset(prose, notes, packet, log)
+        check_grudges(prose, notes, season, log)
         if season > 1:
             check_fad(prose, notes, packets[season - 1], log)
 
@@ -173,4 +202,4 @@ for seed in SEEDS:
 
 # A check that never ran has shown nothing.
 print(seen)
-assert all(seen[kind] >= 10 for kind in ["packet", "collapse", "upset", "mishap"])
+assert all(seen[kind] >= 10 for kind in ["packet", "collapse", "upset", "mishap", "grudge", "revenge"])
