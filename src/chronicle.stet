@@ -9,11 +9,26 @@ import ./voice { Voice }
 
 pub type Seasons = Int where it >= 1, "must be at least 1"
 
-fn each_round<E>(seed: Int, seasons: Seasons, tell: fn(Round, News) fails E) {
+const shortest_story = 6
+
+// Unless it's given a length, the story ends on a revival.
+fn is_finished(told: Int, is_revival: Bool, seasons: Seasons?) -> Bool {
+  if seasons is some(wanted) { told == wanted } else { is_revival and told >= shortest_story }
+}
+
+test is_finished {
+  5, true, none   => false
+  6, true, none   => true
+  40, false, none => false
+  8, true, 9      => false
+  2, false, 2     => true
+}
+
+fn each_round<E>(seed: Int, seasons: Seasons?, tell: fn(Round, News) fails E) {
   var history = History(seed)
   loop {
     tell(history.round, history.news)
-    if history.round.number == seasons { return }
+    if is_finished(history.round.number, history.news.revival is not none, seasons) { return }
     history.advance()
   }
 }
@@ -32,16 +47,17 @@ fn masthead(seed: Int) -> Text {
   "{rule}\n{title}\n{edition}\n{rule}\n\n{preface}"
 }
 
-pub fn write<E>(seed: Int, seasons: Seasons, add: fn([u8]) fails E) {
+pub fn write<E>(seed: Int, seasons: Seasons?, add: fn([u8]) fails E) {
   var speaker = Voice(random.stream(seed, 2))
   add(masthead(seed))
   each_round(seed, seasons, (round, news) => {
     add("\n\n{report.typed(round, news, edit speaker)}")
-    add("\n{round.packet.typed(edit speaker)}")
+    original = news.revival.map(revival => copy revival.original)
+    add("\n{round.packet.typed(original, edit speaker)}")
   })
 }
 
-pub fn write_log<E>(seed: Int, seasons: Seasons, add: fn([u8]) fails E) {
+pub fn write_log<E>(seed: Int, seasons: Seasons?, add: fn([u8]) fails E) {
   add(logbook.heading)
   each_round(seed, seasons, (round, _) => add(logbook.rows(round)))
 }

@@ -69,10 +69,21 @@ pub fn Contest.first_round(edit self) -> Round {
   @play(1, growers)
 }
 
-pub fn Contest.round_after(edit self, last: Round, pursuits: [Pursuit]) -> Round {
+pub fn Contest.round_after(
+  edit self,
+  last: Round,
+  pursuits: [Pursuit],
+  forgotten: [Packet],
+) -> Round {
   number = last.number + 1
   runner_up = last.harvest(last.runner_up())
-  market = Market { packet: last.packet, runner_up, is_soggy: last.season.climate == :wet }
+  market = Market {
+    packet: last.packet,
+    runner_up,
+    is_soggy: last.season.climate == :wet,
+    forgotten,
+  }
+
   var growers = copy last.growers
   for lane, edit each in growers {
     var harvest = last.harvest(lane)

@@ -2,7 +2,7 @@ test "growers keep their lanes until they retire, and a champion defends her tit
   var contest = Contest(seed)
   var last = contest.first_round()
   for _ in 0..3 {
-    round = contest.round_after(last, [])
+    round = contest.round_after(last, [], [])
     expect round.growers.size == 36
     expect round.growers[last.winner] == last.growers[last.winner]
     for lane, before in last.growers {

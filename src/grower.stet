@@ -9,6 +9,7 @@ pub table Temper | credulity: F64 | restlessness: F64 {
   follower       | 0.9            | 0.1
   loyalist       | 0.15           | 0.0
   tinkerer       | 0.3            | 0.7
+  antiquary      | 0.0            | 0.8
   contrarian     | 0.0            | 0.5
 }
 
@@ -18,6 +19,7 @@ pub type Origin =
   | bought(variety: Text)
   | tinkered(from: Method)
   | defied(variety: Text)
+  | rummaged(variety: Text)
   | pursued(quarry: Text)
 
 pub data Grower {
@@ -33,8 +35,9 @@ pub data Grower {
 pub fn hatch(name: Str, season: Int, edit rng: random.Rng) -> Grower {
   temper: Temper = match rng.below(20) {
     0..=11 => :follower
-    12 | 13 => :loyalist
-    14..=17 => :tinkerer
+    12 => :loyalist
+    13 | 14 => :tinkerer
+    15..=17 => :antiquary
     else => :contrarian
   }
 
@@ -63,8 +66,8 @@ fn Grower.tinker(edit self, season: Int, edit rng: random.Rng) {
 }
 
 // What's on offer before a season. `runner_up` is the second best harvest of the packet's season.
-// After a wet one, most copies of the packet are pulp.
-pub data Market { packet: Packet, runner_up: Int, is_soggy: Bool }
+// After a wet one, most copies of the packet are pulp. Old packets can be had for the digging.
+pub data Market { packet: Packet, runner_up: Int, is_soggy: Bool, forgotten: List<Packet> = [] }
 
 fn gain(from: Int, to: Int) -> F64 { F64(to - from) / F64(max(from, 1)) }
 
@@ -78,6 +81,11 @@ fn Market.temptation(self, harvest: Int) -> F64 {
   @fame() * min(2.0 * gain(harvest, @packet.harvest), 1.0)
 }
 
+// Whether a method that she bought has grown less than two thirds of the champion's harvest.
+fn Grower.is_disillusioned(self, harvest: Int, packet: Packet) -> Bool {
+  @origin is :bought(_) and harvest * 3 < packet.harvest * 2
+}
+
 // Settles her method for the season after the packet's, given her last harvest.
 pub fn Grower.reconsider(edit self, harvest: Int, market: Market, edit rng: random.Rng) {
   packet = market.packet
@@ -85,11 +93,16 @@ pub fn Grower.reconsider(edit self, harvest: Int, market: Market, edit rng: rand
   if @name == packet.champion { return }
   if rng.chance(@temper.credulity * market.temptation(harvest)) {
     @adopt(packet.method, :bought(packet.variety), season)
+  } else if @is_disillusioned(harvest, packet) {
+    @tinker(season, edit rng)
   } else if rng.chance(@temper.restlessness) {
     match @temper {
       :contrarian => {
         method = habits.draw_method(edit rng, each => each.departures_from(packet.method).size >= 3)
         @adopt(method, :defied(packet.variety), season)
+      }
+      :antiquary => if rng.choice(market.forgotten) is some(find) {
+        @adopt(find.method, :rummaged(find.variety), season)
       }
       :follower | :loyalist | :tinkerer => @tinker(season, edit rng)
     }

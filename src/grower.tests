@@ -52,6 +52,28 @@ test "a tinkerer changes one habit, and a contrarian defies most of the packet" 
   expect defiant.all(each => each.method.departures_from(glory).size >= 3)
 }
 
+test "an antiquary takes up a forgotten packet, if there is one" {
+  market = market_for(false)
+  expect not readers(:antiquary, 5000, market).any(each => each.origin is :rummaged(_))
+  finders = readers(:antiquary, 5000, Market { ..market, forgotten: [market.packet] })
+    .filter(each => each.origin == :rummaged("Early Glory"))
+  expect finders.size > 30 and finders.all(each => each.method == glory)
+}
+
+test "a buyer who was badly let down doesn't stay with what she bought" (seed: Int) {
+  var rng = random.new(seed)
+  var buyer = Grower {
+    name: "Enid",
+    temper: :loyalist,
+    last_season: 9,
+    origin: :bought("X"),
+    since: 1,
+  }
+
+  buyer.reconsider(5000, market_for(false), edit rng)
+  expect buyer.method != habits.tradition
+}
+
 test "the champion changes nothing" {
   growers = readers(each(Temper.all), 5000, market_for(false), "Mabel")
   expect growers.all(grower => grower.origin == :raised)

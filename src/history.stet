@@ -1,15 +1,22 @@
 // The contest, and what the lake remembers of it from one season to the next.
+import ./archive { Archive, Revival }
 import ./contest { Contest, Round }
 import ./fad { Fad }
 import ./grudge { Development, Ledger }
 import ./upset { Upset }
 
 // All that there is to tell of a season, apart from the round itself.
-pub data News { fad: Fad? = none, upset: Upset?, grudges: List<Development> = [] }
+pub data News {
+  fad: Fad? = none,
+  upset: Upset?,
+  grudges: List<Development> = [],
+  revival: Revival?,
+}
 
 pub type History {
   contest: Contest,
   ledger: Ledger,
+  archive: Archive,
 
   // The latest season.
   pub readonly round: Round,
@@ -18,14 +25,16 @@ pub type History {
 
 // A history of one season.
 pub fn History.new(seed: Int) -> History {
-  var contest = Contest(seed)
+  var contest = Contest(seed), archive = Archive()
   round = contest.first_round()
-  History { contest, ledger: Ledger(), news: News { upset: upset.find(round) }, round }
+  news = News { upset: upset.find(round), revival: archive.file(round) }
+  History { contest, ledger: Ledger(), archive, round, news }
 }
 
 pub fn History.advance(edit self) {
-  next = @contest.round_after(@round, @ledger.pursuits())
+  next = @contest.round_after(@round, @ledger.pursuits(), @archive.forgotten(@round.number))
   grudges = @ledger.review(@round, next)
-  @news = News { fad: Fad(@round, next), upset: upset.find(next), grudges }
+  revival = @archive.file(next)
+  @news = News { fad: Fad(@round, next), upset: upset.find(next), grudges, revival }
   @round = next
 }

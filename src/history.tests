@@ -30,3 +30,26 @@ test "a grudge's holder swims over her enemy's route until it ends, and it ends 
     open = still_open
   }
 }
+
+test "a revival is a win by an old packet's method that nobody swam for two seasons" {
+  var history = History(each(1, 2, 3)), revivals = 0
+  var winners = List<habits.Method>(), in_use = List<List<habits.Method>>()
+  for _ in 0..20 {
+    method = history.round.packet.method
+    printed = winners.find_last_where(winner => winner == method) else winners.size
+    is_unused = in_use[printed..].map(methods => not methods.has(method))
+    was_forgotten = is_unused.size > 0
+      and List.filled_by(is_unused.size - 1, at => is_unused[at] and is_unused[at + 1]).has(true)
+    expect (history.news.revival is not none) == was_forgotten
+    if history.news.revival is some(revival) {
+      expect revival.original.number == printed + 1
+      revivals += 1
+    }
+
+    winners.push(method)
+    in_use.push(history.round.season.diaries.map(diary => diary.method))
+    history.advance()
+  }
+
+  expect revivals > 0
+}

@@ -4,10 +4,10 @@ import ./chronicle
 
 // Chronicles the growing contest of the golden jellyfish of Jellyfish Lake.
 data Options {
-  seed: Int?,                      // which history to tell (default: a new one)
-  seasons: chronicle.Seasons = 8,  // how many seasons to tell
-  log: Bool,                       // write the lake's hourly log in place of the chronicle
-  out: cli.File?,                  // save to this file in place of printing
+  seed: Int?,                   // which history to tell (default: a new one)
+  seasons: chronicle.Seasons?,  // how many seasons to tell (default: until a revival)
+  log: Bool,                    // write the lake's hourly log in place of the chronicle
+  out: cli.File?,               // save to this file in place of printing
 }
 
 Options is cli.Cli {

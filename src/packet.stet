@@ -60,9 +60,15 @@ fn Packet.boast(self, edit speaker: Voice) -> Text {
     "Never stung, never scorched, never modest.",
     "My algae would follow me anywhere.",
     "Some call it luck. They are mostly water.",
-    "I only wish that my rivals could have seen it from the front.",
+    "I could not have done it without me.",
   ])
 }
+
+const fanfares: List<Text> = [
+  "*** NEW! *** SENSATIONAL NOVELTY! *** NEW! ***",
+  "*** NEVER BEFORE OFFERED TO THE PUBLIC! ***",
+  "*** NEW! THE DISCOVERY OF THE AGE! NEW! ***",
+]
 
 const small_print: List<Text> = [
   "Results obtained before this packet was printed.",
@@ -70,9 +76,9 @@ const small_print: List<Text> = [
   "Keep in a warm, wet place. You have no choice.",
   "Guaranteed for as long as you tell nobody.",
   "Contains no seeds. The algae are already inside you.",
-  "Do not plant below fifteen metres, where the lake is poison.",
-  "The Company accepts no liability for other jellyfish.",
-  "Complaints must be made in person, and with a backbone.",
+  "Fatal if planted below fifteen meters.",
+  "The Company is not liable for other jellyfish.",
+  "Complaints require a backbone.",
   "Turn counterclockwise for even browning.",
   "Every customer is assured of finishing first.",
   "Packed by weight. Contents are 95 percent water.",
@@ -106,10 +112,12 @@ fn centered(text: Str) -> List<Text> {
   voice.wrap(text, picture.width).map(line => voice.center(line, picture.width))
 }
 
-pub fn Packet.typed(self, edit speaker: Voice) -> Text {
+// `original` is the forgotten packet that had the same directions, if there was one.
+pub fn Packet.typed(self, original: Packet?, edit speaker: Voice) -> Text {
   issue = "Packet No. {@number}"
   var lines: List<Text> = ["MASTIGIAS SEED CO., PALAU".pad_end(picture.width - issue.size) + issue]
   lines.push("")
+  if original is not none { lines.append(centered(speaker.pick("novelty", fanfares))) }
   lines.append(centered("-=  {@variety.upper_ascii()}  =-"))
   lines.append(centered("as grown by {@champion}"))
   lines.push("")
@@ -119,6 +127,12 @@ pub fn Packet.typed(self, edit speaker: Voice) -> Text {
   lines.push("YIELD: {@harvest.with_commas()} grains of sugar!")
   lines.push("")
   lines.append(centered("\"{@boast(edit speaker)}\""))
-  lines.append(centered("({speaker.pick("small print", small_print)})"))
+  disclaimer = if original is some(twin) {
+    "Any resemblance to {twin.variety} is exact."
+  } else {
+    speaker.pick("small print", small_print)
+  }
+
+  lines.append(centered("({disclaimer})"))
   Border.all[@number % Border.all.size].frame(lines)
 }

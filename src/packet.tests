@@ -7,9 +7,9 @@ fn packet_for(method: Method) -> Packet {
   Packet(2, "Early Glory", "Mabel Pulsifer", season.swim([method], :fair, edit rng).diaries[0])
 }
 
-fn typed(packet: Packet) -> Text {
+fn typed(packet: Packet, original: Packet? = none) -> Text {
   var speaker = Voice(random.new(1))
-  packet.typed(edit speaker)
+  packet.typed(original, edit speaker)
 }
 
 test "every method's packet is a neat box, with its own directions and yield" {
@@ -22,6 +22,13 @@ test "every method's packet is a neat box, with its own directions and yield" {
       "DIRECTIONS: {method.directions()} YIELD: {packet.harvest.with_commas()} grains"
     )
   }
+}
+
+test "a revival is sold as new, and owns up in the small print" {
+  packet = packet_for(habits.tradition)
+  expect typed(packet, packet).contains("*** NE")
+  expect typed(packet, packet).contains("(Any resemblance to Early Glory is exact.)")
+  expect not typed(packet).contains("*** NE")
 }
 
 test "the picture shows the champion's own day" {

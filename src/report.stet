@@ -1,4 +1,5 @@
 // The report on a season, which comes before its packet. It words facts that other modules find.
+import ./archive { Revival }
 import ./chart
 import ./contest { Round, lanes }
 import ./event
@@ -185,6 +186,10 @@ fn champions_story(round: Round, news: News, edit speaker: Voice) -> Text {
         "The prize went to {name}, for a whim that took her {when}: {change}",
       ])
     }
+    :rummaged(variety) => speaker.pick("rummaged", [
+      "{name} found an old {variety} packet in the mangrove roots {when}, and scraped off the label.",
+      "{name} says that her method came in a dream. She was seen {when} with a muddy packet of {variety}.",
+    ])
     :pursued(quarry) => "{name} only took up her method to annoy {quarry}, and it came up roses."
     :defied(variety) => speaker.pick("defied", [
       "{name} read the {variety} packet {when}, and did otherwise on principle.",
@@ -238,6 +243,33 @@ fn upset_story(turn: Upset, edit notes: Footnotes, edit speaker: Voice) -> Text 
   }
 
   "{hopes} On day {day} she was simply outgrown {notes.cite(turn.passing.note())}."
+}
+
+fn revival_story(
+  round: Round,
+  revival: Revival,
+  edit notes: Footnotes,
+  edit speaker: Voice,
+) -> Text {
+  variety = round.packet.variety
+  cited = notes.cite(revival.finest_hour.note())
+  acclaim = speaker.pick("revival", [
+    "Nobody has ever seen anything like {variety} {cited}.",
+    "{variety} is hailed as a complete break with the past {cited}.",
+    "The judges call {variety} the first new idea in years {cited}.",
+  ])
+
+  original = revival.original
+  lapse = revival.lapse
+  author = if original.champion == round.packet.champion {
+    "she herself"
+  } else {
+    original.champion
+  }
+
+  "{acclaim} It is, word for word, {original.variety}, with which {author} won season "
+    + "{original.number}. That was given up in season {lapse.last_swim.season} "
+    + "{notes.cite(lapse.last_swim.note())}, and lay forgotten for {lapse.seasons} seasons."
 }
 
 fn new_grudge(
@@ -295,6 +327,7 @@ fn grudge_story(news: Development, edit notes: Footnotes, edit speaker: Voice) -
 fn headline(round: Round, news: News, edit speaker: Voice) -> Text {
   craze = news.fad else return "The contest opens"
   variety = craze.packet.variety
+  if news.revival is not none { return "A sensational novelty" }
   if craze.author_place == 1 { return "{round.packet.champion} again" }
   if news.upset is some(turn) { return "{turn.passing.leader} pipped" }
   if craze.verdict() != :collapsed { return "{round.packet.champion} takes the prize" }
@@ -325,6 +358,10 @@ pub fn typed(round: Round, news: News, edit speaker: Voice) -> Text {
   blocks.push(paragraph("{story} {champions_result(round, edit speaker)}"))
   if news.upset is some(turn) {
     blocks.push(paragraph(upset_story(turn, edit notes, edit speaker)))
+  }
+
+  if news.revival is some(revival) {
+    blocks.push(paragraph(revival_story(round, revival, edit notes, edit speaker)))
   }
 
   gossip = news.grudges.map(each => grudge_story(each, edit notes, edit speaker))

@@ -179,11 +179,32 @@ def check_grudges(prose, notes, season, log):
         seen["grudge"] += 1
 
 
+def check_revival(prose, notes, packet, packets, log):
+    found = re.search(r"\[(\d+)\]\. It is, word for word, (.*), with which (.*) won season (\d+)\. "
+                      r"That was given up in season (\d+) \[(\d+)\], and lay forgotten for (\d+) seasons", prose)
+    original, given_up, lapse = packets[int(found[4])], int(found[5]), int(found[7])
+    assert original.directions == packet.directions and original.variety != packet.variety, prose
+    assert original.variety == found[2].upper(), prose
+    assert original.champion == found[3].replace("she herself", packet.champion), prose
+    assert original.number <= given_up and lapse >= 2 and given_up + lapse < packet.number, prose
+
+    def followers(season):
+        return [name for name, rows in log[season].items() if habits(rows) == packet.directions]
+
+    assert not any(followers(given_up + idle) for idle in range(1, lapse + 1)), prose
+    assert followers(given_up + lapse + 1), prose
+    last, finest = check_sighting(notes[int(found[6])], log), check_sighting(notes[int(found[1])], log)
+    assert last.season == given_up and last.grower in followers(given_up), prose
+    assert (finest.season, finest.grower) == (packet.number, packet.champion), prose
+    seen["revival"] += 1
+
+
 def audit(seed):
     chronicle, log = run("--seed", seed), read_log(seed)
     packets = read_packets(chronicle)
     reports = read_reports(chronicle)
     assert list(packets) == list(reports) == list(log)
+    assert "word for word" in reports[len(reports)][0], "the story ends on a revival"
     for season, packet in packets.items():
         check_packet(packet, log[season])
         prose, notes = reports[season]
@@ -192,6 +213,8 @@ def audit(seed):
         if " upset" in prose:
             check_upset(prose, notes, packet, log)
         check_grudges(prose, notes, season, log)
+        if "*** NE" in packet.text or "word for word" in prose:
+            check_revival(prose, notes, packet, packets, log)
         if season > 1:
             check_fad(prose, notes, packets[season - 1], log)
 
@@ -202,4 +225,4 @@ for seed in SEEDS:
 
 # A check that never ran has shown nothing.
 print(seen)
-assert all(seen[kind] >= 10 for kind in ["packet", "collapse", "upset", "mishap", "grudge", "revenge"])
+assert all(seen[kind] >= 10 for kind in ["packet", "collapse", "upset", "mishap", "grudge", "revenge", "revival"])
