@@ -1,5 +1,6 @@
 // Runs the contest, and writes it out a season at a time.
 import random
+import ./catalog { Catalog }
 import ./contest { Round }
 import ./history { History, News }
 import ./logbook
@@ -48,13 +49,16 @@ fn masthead(seed: Int) -> Text {
 }
 
 pub fn write<E>(seed: Int, seasons: Seasons?, add: fn([u8]) fails E) {
-  var speaker = Voice(random.stream(seed, 2))
+  var speaker = Voice(random.stream(seed, 2)), catalog = Catalog()
   add(masthead(seed))
   each_round(seed, seasons, (round, news) => {
     add("\n\n{report.typed(round, news, edit speaker)}")
     original = news.revival.map(revival => copy revival.original)
     add("\n{round.packet.typed(original, edit speaker)}")
+    catalog.add(round.packet, news.fad)
   })
+
+  add("\n\n{catalog.typed()}")
 }
 
 pub fn write_log<E>(seed: Int, seasons: Seasons?, add: fn([u8]) fails E) {

@@ -18,6 +18,13 @@ test "the same seed tells the same history, printed or saved" with scenarios {
   })
 }
 
+test "a longer history begins with the shorter one" with scenarios {
+  with_tool(() => {
+    short = printed("--seed 7 --seasons 2")
+    expect printed("--seed 7 --seasons 3").starts_with(short.cut_text("THE BACK CATALOG").0)
+  })
+}
+
 test "a history without a seed names the seed that tells it again" with scenarios {
   with_tool(() => {
     history = printed("--seasons 1")

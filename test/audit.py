@@ -105,13 +105,14 @@ def check_sighting(note, log):
     return row
 
 
-def check_fad(prose, notes, packet, log):
+def check_fad(prose, notes, packet, catalog, log):
     growers = log[packet.number + 1]
     followers = [name for name, rows in growers.items() if habits(rows) == packet.directions]
     assert int(re.search(r"(\d+) growers?\b", prose)[1]) == len(followers), prose
     promised, mean = re.search(r"Promised ([\d,]+) grains, its growers averaged ([\d,]+)", prose).groups()
     assert number(promised) == packet.harvest, prose
     assert number(mean) == sum(harvest(growers[name]) for name in followers) // len(followers), prose
+    assert f" {packet.number} {packet.variety} {promised} {len(followers)} {mean} " in catalog, catalog
     if crush := re.search(r"\[(\d+)\]\. Promised", prose):
         row = check_sighting(notes[int(crush[1])], log)
         assert row.season == packet.number + 1 and row.grower in followers and row.above > 0, prose
@@ -203,6 +204,7 @@ def audit(seed):
     chronicle, log = run("--seed", seed), read_log(seed)
     packets = read_packets(chronicle)
     reports = read_reports(chronicle)
+    catalog = " ".join(chronicle.split("THE BACK CATALOG")[1].upper().split())
     assert list(packets) == list(reports) == list(log)
     assert "word for word" in reports[len(reports)][0], "the story ends on a revival"
     for season, packet in packets.items():
@@ -216,7 +218,7 @@ def audit(seed):
         if "*** NE" in packet.text or "word for word" in prose:
             check_revival(prose, notes, packet, packets, log)
         if season > 1:
-            check_fad(prose, notes, packets[season - 1], log)
+            check_fad(prose, notes, packets[season - 1], catalog, log)
 
 
 for seed in SEEDS:
