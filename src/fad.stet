@@ -1,6 +1,7 @@
 // What became of a packet's method in the season after it was printed.
 import ./contest { Round }
 import ./event { Sighting }
+import ./lake
 import ./packet { Packet }
 
 pub type Verdict = held | weathered | sagged | collapsed
@@ -20,7 +21,7 @@ pub data Fad {
 
   author_place: Int,
 
-  // The hour in which one of them lay under the most rivals, unless none of them ever basked.
+  // The hour of daylight in which one of them lay under the most rivals, if any of them had one.
   crush: Sighting?,
 }
 
@@ -28,6 +29,7 @@ fn worst_crush(round: Round, lanes: [Int]) -> Sighting? {
   var worst: Sighting? = none, most_above = -1
   for lane in lanes {
     for at, entry in round.season.diaries[lane].entries {
+      if entry.hour < lake.sunrise { continue }
       if entry.deed is :basked(basking) and basking.above > most_above {
         most_above = basking.above
         worst = Sighting(round, lane, at)

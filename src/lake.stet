@@ -3,6 +3,7 @@ import random
 
 // The hours at which anyone is up. Five o'clock is before dawn, and the sun sets at six.
 pub const first_hour = 5
+pub const sunrise = 6
 pub const last_hour = 17
 pub const hours_per_day = last_hour - first_hour + 1
 pub type Hour = Int where first_hour <= it <= last_hour

@@ -116,6 +116,7 @@ def check_fad(prose, notes, packet, catalog, log):
     if crush := re.search(r"\[(\d+)\]\. Promised", prose):
         row = check_sighting(notes[int(crush[1])], log)
         assert row.season == packet.number + 1 and row.grower in followers and row.above > 0, prose
+        assert row.hour >= 6, "nobody is shaded before dawn"
         assert number(mean) < packet.harvest, prose
         seen["collapse"] += 1
 
