@@ -53,3 +53,12 @@ test "a revival is a win by an old packet's method that nobody swam for two seas
 
   expect revivals > 0
 }
+
+// If this fails, a change has given every seed a new history.
+test "a seed's history is the same from one build to the next" {
+  var history = History(11)
+  for _ in 0..9 { history.advance() }
+  packet = history.round.packet
+  expect packet.variety == "Imperial Heretic" and packet.champion == "Ida Brackish"
+  expect packet.harvest == 20_530
+}
