@@ -1,6 +1,5 @@
 // The light in the water during one hour. Growers take their turns from the top down, and what one
 // catches never reaches those beneath her.
-import arrays
 import ./habits { Depth }
 import ./lake { Hour, Light, Patch, Sky }
 
@@ -13,7 +12,9 @@ pub type Water {
 pub fn Water.new(sky: Sky, hour: Hour) -> Water {
   claim every patch: Patch { result.left[Int(patch)] == lake.light_on(patch, sky, hour) }
 
-  Water { left: arrays.map(Patch.all, patch => lake.light_on(patch, sky, hour)), heads: [0; 9] }
+  var left: [Light; 9] = [0; 9]
+  for at in 0..9 { left[at] = lake.light_on(Patch.all[at], sky, hour) }
+  Water { left, heads: [0; 9] }
 }
 
 // What a grower catches of the light that reaches her.
