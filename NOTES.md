@@ -12,3 +12,23 @@
 4. Crowding never helps: a grower below others catches no more than she would alone.
 5. Every grudge, upset and revival cites something that happened in the lake.
 6. The same seed tells the same history.
+
+## Other rules that a user would notice
+- There are always 36 growers, and a season is 28 days. A hatchling replaces each grower who dies,
+  after 6 to 12 seasons, but a champion always stays to defend her title with the same method.
+- A method has four habits: when to rise, which route to take, whether to brave the anemones, and how
+  deep to swim. It's kept for a whole season.
+- A grower catches 12% of the light that reaches her at the surface, or 11% a fathom down. Growers at
+  the same depth are stacked in an order that's drawn each day.
+- A sting or a scorching costs the rest of that day and all of the next.
+- A tie goes to whoever comes first in the register, which is the order of the log.
+- A packet sells better after a wide win, and badly after a wet season.
+- A report blames the crowd only if shade cost the followers more than all else did.
+- An upset is the champion taking the lead for good on day 15 or later, from a rival who had held it
+  for at least 5 days.
+- A grudge takes at least 24 hours in one rival's shade. Its holder follows that rival until she has
+  returned as many hours, wins the contest, or one of them dies. At most two are open at once.
+- A revival is a win by the exact method of an earlier packet, which nobody swam by for at least two
+  seasons running since that packet.
+- Without `--seasons`, the chronicle ends at the first revival in season 6 or later.
+- A longer history begins with the shorter one of the same seed.
