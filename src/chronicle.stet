@@ -48,7 +48,8 @@ fn masthead(seed: Int) -> Text {
   "{rule}\n{title}\n{edition}\n{rule}\n\n{preface}"
 }
 
-pub fn write<E>(seed: Int, seasons: Seasons?, add: fn([u8]) fails E) {
+// This and the log use no port, so no clock, file or fresh random number can get into a history.
+pub fn write<E>(seed: Int, seasons: Seasons?, add: fn([u8]) fails E) uses nothing {
   var speaker = Voice(random.stream(seed, 2)), catalog = Catalog()
   add(masthead(seed))
   each_round(seed, seasons, (round, news) => {
@@ -61,7 +62,7 @@ pub fn write<E>(seed: Int, seasons: Seasons?, add: fn([u8]) fails E) {
   add("\n\n{catalog.typed()}")
 }
 
-pub fn write_log<E>(seed: Int, seasons: Seasons?, add: fn([u8]) fails E) {
+pub fn write_log<E>(seed: Int, seasons: Seasons?, add: fn([u8]) fails E) uses nothing {
   add(logbook.heading)
   each_round(seed, seasons, (round, _) => add(logbook.rows(round)))
 }

@@ -1,0 +1,29 @@
+#!/bin/sh
+# The same seed tells the same history from one build to the next, to the byte.
+#
+# If only a chronicle's checksum differs, the words have changed. If a log's does, what happens in
+# the lake has changed, and seeds that people have kept no longer tell their histories.
+set -eu
+
+status=0
+while read -r pinned options; do
+  found=$("$PROGRAM" $options | cksum | tr ' ' /)
+  if [ "$found" != "$pinned" ]; then
+    echo "$options: the checksum and size are $found, but were $pinned"
+    status=1
+  fi
+done <<'PINS'
+2401198465/27719     --seed 0
+3754576618/4306990   --seed 0 --log
+640115200/30258      --seed 11
+3710367896/4762057   --seed 11 --log
+1516942416/48170     --seed -1
+2496175095/8247016   --seed -1 --log
+910624199/36858      --seed 9223372036854775807
+1902757176/6167975   --seed 9223372036854775807 --log
+3464369333/50665     --seed -9223372036854775808
+1329838857/8191304   --seed -9223372036854775808 --log
+515291917/990273     --seed 7 --seasons 300
+4188445480/151719328 --seed 7 --seasons 300 --log
+PINS
+exit $status
