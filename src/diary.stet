@@ -21,6 +21,10 @@ pub fn Entry.caught(self) -> Light {
 // An hour of the season, and its weather.
 pub data Now { day: Int, hour: Hour, sky: Sky, climate: Climate }
 
+// The day and the hour of the entry at a position in a diary.
+pub spec fn day_at(at: Int) -> Int { at / lake.hours_per_day + 1 }
+pub spec fn hour_at(at: Int) -> Int { lake.first_hour + at % lake.hours_per_day }
+
 // She sleeps just when her method says to. Awake, she's where it says, unless she's mending.
 spec fn keeps_to(method: Method, entry: Entry) -> Bool {
   is_up = method.rising.wakes <= entry.hour < method.rising.sleeps
@@ -33,6 +37,13 @@ spec fn keeps_to(method: Method, entry: Entry) -> Bool {
   }
 }
 
+// Whether she was hurt on this day or the day before, in one of the entries before `at`.
+spec fn is_laid_up(entries: [Entry], at: Int, day: Int) -> Bool {
+  any past, entry in entries {
+    past < at and entry.deed is :hurt(_, _) and day <= entry.day + 1
+  }
+}
+
 pub type Diary {
   pub readonly method: Method,
   pub readonly entries: List<Entry> = [],
@@ -41,6 +52,19 @@ pub type Diary {
 }
   claim every entry in @entries { keeps_to(@method, entry) }
   claim @harvest == @entries.sum(entry => Int(entry.caught()))
+
+  // She skips no hour, and lives none twice.
+  claim every at, entry in @entries { entry.day == day_at(at) and entry.hour == hour_at(at) }
+
+  // She mends for the rest of the day of a mishap and all of the next, and at no other time.
+  claim every at, entry in @entries {
+    entry.deed == :asleep or (entry.deed == :mending) == is_laid_up(@entries, at, entry.day)
+  }
+
+  claim @mends_through == 0 or is_laid_up(@entries, @entries.size, @mends_through)
+  claim every entry in @entries {
+    if entry.deed is :hurt(_, _) { entry.day < @mends_through }
+  }
 
 pub fn Diary.new(method: Method) -> Diary { Diary { method } }
 
@@ -54,7 +78,9 @@ fn draw_mishap(patch: Patch, depth: Depth, now: Now, edit rng: random.Rng) -> Mi
 }
 
 pub fn Diary.live_hour(edit self, now: Now, edit water: Water, edit rng: random.Rng) {
+  proved require now.day == day_at(@entries.size) and now.hour == hour_at(@entries.size)
   claim @method == old @method
+  claim @entries.size == old @entries.size + 1 and (old @entries).is_prefix_of(@entries)
 
   // Her harvest grows by exactly the light that she takes out of the water.
   claim @harvest + water.left.sum() == old @harvest + (old water.left).sum()

@@ -7,15 +7,21 @@ import ./lake { Climate, Sky }
 import ./water { Water }
 
 pub const days = 28
+pub const hours = days * lake.hours_per_day
 
 pub type Season {
   pub readonly climate: Climate,
   pub readonly skies: List<Sky>,
   pub readonly diaries: List<Diary>,
 }
+  // Every day has its sky, and everybody lives through all of them.
+  claim @skies.size == days
+  claim every each in @diaries { each.entries.size == hours }
 
 // The lanes from the top down. Growers at the same depth jostle for position once a day.
 fn pecking_order(diaries: [Diary], edit rng: random.Rng) -> List<Int> {
+  claim is_permutation(result, range_list(0, diaries.size))
+
   var lanes = List.filled_by(diaries.size, lane => lane)
   rng.shuffle(edit lanes)
   lanes.sort_by(lane => Int(diaries[lane].method.depth))
@@ -23,21 +29,54 @@ fn pecking_order(diaries: [Diary], edit rng: random.Rng) -> List<Int> {
 }
 
 fn swim_hour(edit diaries: List<Diary>, order: [Int], now: Now, edit rng: random.Rng) {
+  spec at = (now.day - 1) * lake.hours_per_day + now.hour - lake.first_hour
+  proved require is_permutation(order, range_list(0, diaries.size))
+  proved require now.day >= 1 and every each in diaries { each.entries.size == at }
+
+  claim diaries.size == old diaries.size
+  claim every lane, each in diaries {
+    each.method == (old diaries)[lane].method and each.entries.size == at + 1
+  }
+
   // All together, the growers gain no more than the light that falls on the lake.
   claim diaries.sum(each => each.harvest) - (old diaries).sum(each => each.harvest)
     <= Water(now.sky, now.hour).left.sum()
 
   var water = Water(now.sky, now.hour)
-  for lane in order { diaries[lane].live_hour(now, edit water, edit rng) }
+  for turn, lane in order {
+    invariant diaries.size == old diaries.size
+    invariant every other, each in diaries {
+      each.method == (old diaries)[other].method
+        and each.entries.size == at + order[..turn].count_of(other)
+    }
+
+    diaries[lane].live_hour(now, edit water, edit rng)
+  }
 }
 
 pub fn swim(methods: [Method], climate: Climate, edit rng: random.Rng) -> Season {
+  // Each grower swims by her own method.
+  claim result.diaries.size == methods.size
+  claim every lane, each in result.diaries { each.method == methods[lane] }
+  claim result.climate == climate
+
   var diaries = methods.map(method => Diary(method)), skies = List<Sky>()
   for day in 1..=days {
+    invariant skies.size == day - 1 and diaries.size == methods.size
+    invariant every lane, each in diaries {
+      each.method == methods[lane] and each.entries.size == (day - 1) * lake.hours_per_day
+    }
+
     sky = climate.draw_sky(edit rng)
     skies.push(sky)
     order = pecking_order(diaries, edit rng)
     for hour in lake.first_hour..=lake.last_hour {
+      invariant diaries.size == methods.size
+      invariant every lane, each in diaries {
+        each.method == methods[lane]
+          and each.entries.size == (day - 1) * lake.hours_per_day + hour - lake.first_hour
+      }
+
       swim_hour(edit diaries, order, Now { day, hour, sky, climate }, edit rng)
     }
   }

@@ -66,7 +66,8 @@ test "each catch is a share of what those above let through" (
 test "a tie goes to the first lane, and no two growers share a place" {
   east = Method { rising: :steady, route: :eastern, nerve: :wary, depth: :deep }
   var tied = swum([east])
-  tied.diaries = [Diary(east), tied.diaries[0], tied.diaries[0]]
+  crowded = swum(List.filled(5, east)).diaries[0]
+  tied.diaries = [crowded, tied.diaries[0], tied.diaries[0]]
   expect tied.winner() == 1
   expect [0, 1, 2].map(lane => tied.place_of(lane)) == [3, 1, 2]
 }
