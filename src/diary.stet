@@ -44,6 +44,21 @@ spec fn is_laid_up(entries: [Entry], at: Int, day: Int) -> Bool {
   }
 }
 
+// What this sky allows. Nobody catches more than she would with the patch to herself, which is
+// just what she does catch if nobody is above her. Only anemones sting, and only a fierce sun
+// scorches.
+pub spec fn fits_sky(entry: Entry, depth: Depth, sky: Sky) -> Bool {
+  match entry.deed {
+    :asleep | :mending => true
+    :basked(basking) => {
+      alone = lake.light_on(basking.patch, sky, entry.hour) * depth.share / 100
+      if basking.above == 0 { basking.caught == alone } else { basking.caught <= alone }
+    }
+    :hurt(:stung, patch) => patch.has_anemones
+    :hurt(:scorched, _) => depth == :surface and sky == :blazing and 11 <= entry.hour <= 12
+  }
+}
+
 pub type Diary {
   pub readonly method: Method,
   pub readonly entries: List<Entry> = [],
@@ -79,6 +94,9 @@ fn draw_mishap(patch: Patch, depth: Depth, now: Now, edit rng: random.Rng) -> Mi
 
 pub fn Diary.live_hour(edit self, now: Now, edit water: Water, edit rng: random.Rng) {
   proved require now.day == day_at(@entries.size) and now.hour == hour_at(@entries.size)
+  proved require water.is_under(now.sky, now.hour)
+  claim water.is_under(now.sky, now.hour)
+  claim fits_sky(@entries[@entries.size - 1], @method.depth, now.sky)
   claim @method == old @method
   claim @entries.size == old @entries.size + 1 and (old @entries).is_prefix_of(@entries)
 

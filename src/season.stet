@@ -9,6 +9,12 @@ import ./water { Water }
 pub const days = 28
 pub const hours = days * lake.hours_per_day
 
+spec fn fits_skies(own: Diary, skies: [Sky]) -> Bool {
+  every entry in own.entries {
+    skies.get(entry.day - 1) is some(sky) and diary.fits_sky(entry, own.method.depth, sky)
+  }
+}
+
 pub type Season {
   pub readonly climate: Climate,
   pub readonly skies: List<Sky>,
@@ -17,6 +23,7 @@ pub type Season {
   // Every day has its sky, and everybody lives through all of them.
   claim @skies.size == days
   claim every each in @diaries { each.entries.size == hours }
+  claim every each in @diaries { fits_skies(each, @skies) }
 
 // The lanes from the top down. Growers at the same depth jostle for position once a day.
 fn pecking_order(diaries: [Diary], edit rng: random.Rng) -> List<Int> {
@@ -35,7 +42,10 @@ fn swim_hour(edit diaries: List<Diary>, order: [Int], now: Now, edit rng: random
 
   claim diaries.size == old diaries.size
   claim every lane, each in diaries {
-    each.method == (old diaries)[lane].method and each.entries.size == at + 1
+    each.method == (old diaries)[lane].method
+      and each.entries.size == at + 1
+      and (old diaries)[lane].entries.is_prefix_of(each.entries)
+      and diary.fits_sky(each.entries[at], each.method.depth, now.sky)
   }
 
   // All together, the growers gain no more than the light that falls on the lake.
@@ -44,10 +54,13 @@ fn swim_hour(edit diaries: List<Diary>, order: [Int], now: Now, edit rng: random
 
   var water = Water(now.sky, now.hour)
   for turn, lane in order {
-    invariant diaries.size == old diaries.size
+    invariant diaries.size == old diaries.size and water.is_under(now.sky, now.hour)
     invariant every other, each in diaries {
       each.method == (old diaries)[other].method
         and each.entries.size == at + order[..turn].count_of(other)
+        and (old diaries)[other].entries.is_prefix_of(each.entries)
+        and (each.entries.size == at
+          or diary.fits_sky(each.entries[at], each.method.depth, now.sky))
     }
 
     diaries[lane].live_hour(now, edit water, edit rng)
@@ -63,6 +76,7 @@ pub fn swim(methods: [Method], climate: Climate, edit rng: random.Rng) -> Season
   var diaries = methods.map(method => Diary(method)), skies = List<Sky>()
   for day in 1..=days {
     invariant skies.size == day - 1 and diaries.size == methods.size
+    invariant every each in diaries { fits_skies(each, skies) }
     invariant every lane, each in diaries {
       each.method == methods[lane] and each.entries.size == (day - 1) * lake.hours_per_day
     }
@@ -72,6 +86,7 @@ pub fn swim(methods: [Method], climate: Climate, edit rng: random.Rng) -> Season
     order = pecking_order(diaries, edit rng)
     for hour in lake.first_hour..=lake.last_hour {
       invariant diaries.size == methods.size
+      invariant every each in diaries { fits_skies(each, skies) }
       invariant every lane, each in diaries {
         each.method == methods[lane]
           and each.entries.size == (day - 1) * lake.hours_per_day + hour - lake.first_hour
@@ -102,6 +117,14 @@ pub fn Season.place_of(self, lane: Int) -> Int {
 
 // What a grower would have caught in the same hours and the same water, with nobody above her.
 pub fn Season.unshaded_harvest(self, lane: Int) -> Int {
+  // Crowding never helps, and costs nothing to a grower who is always on top.
+  claim @diaries[lane].harvest <= result
+  claim if every entry in @diaries[lane].entries {
+    if entry.deed is :basked(basking) { basking.above == 0 }
+  } {
+    @diaries[lane].harvest == result
+  }
+
   @diaries[lane].entries.sum(entry => {
     :basked(basking) = entry.deed else return 0
     light = lake.light_on(basking.patch, @skies[entry.day - 1], entry.hour)

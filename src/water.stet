@@ -9,6 +9,14 @@ pub type Water {
   pub readonly heads: [Size; 9],
 }
 
+// No patch has more light than fell on it, and one that nobody has entered has all of it.
+pub spec fn Water.is_under(self, sky: Sky, hour: Hour) -> Bool {
+  every patch: Patch {
+    fell = lake.light_on(patch, sky, hour)
+    if @heads[Int(patch)] == 0 { @left[Int(patch)] == fell } else { @left[Int(patch)] <= fell }
+  }
+}
+
 pub fn Water.new(sky: Sky, hour: Hour) -> Water {
   claim every patch: Patch { result.left[Int(patch)] == lake.light_on(patch, sky, hour) }
 
