@@ -81,6 +81,12 @@ pub type Diary {
     if entry.deed is :hurt(_, _) { entry.day < @mends_through }
   }
 
+// What she did in the hour at this position, if she has lived it and basked in this patch.
+pub spec fn Diary.basking_in(self, patch: Patch, at: Int) -> Basking? {
+  entry = try @entries.get(at)
+  if entry.deed is :basked(basking) and basking.patch == patch { basking } else { none }
+}
+
 pub fn Diary.new(method: Method) -> Diary { Diary { method } }
 
 fn draw_mishap(patch: Patch, depth: Depth, now: Now, edit rng: random.Rng) -> Mishap? {
@@ -99,6 +105,19 @@ pub fn Diary.live_hour(edit self, now: Now, edit water: Water, edit rng: random.
   claim fits_sky(@entries[@entries.size - 1], @method.depth, now.sky)
   claim @method == old @method
   claim @entries.size == old @entries.size + 1 and (old @entries).is_prefix_of(@entries)
+
+  // If she basks, it's below all who came before her, and she takes her share of what they left.
+  claim every patch: Patch {
+    (light, heads) = ((old water.left)[Int(patch)], (old water.heads)[Int(patch)])
+    if @basking_in(patch, old @entries.size) is some(basking) {
+      basking.above == heads
+        and basking.caught == light * basking.depth.share / 100
+        and water.heads[Int(patch)] == heads + 1
+        and water.left[Int(patch)] == light - basking.caught
+    } else {
+      water.heads[Int(patch)] == heads and water.left[Int(patch)] == light
+    }
+  }
 
   // Her harvest grows by exactly the light that she takes out of the water.
   claim @harvest + water.left.sum() == old @harvest + (old water.left).sum()

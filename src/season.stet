@@ -3,7 +3,8 @@
 import random
 import ./diary { Diary, Now }
 import ./habits { Method }
-import ./lake { Climate, Sky }
+import ./lake { Climate, Patch, Sky }
+import ./sharing { are_shared_out, is_shared_out, is_under_way, stack_in }
 import ./water { Water }
 
 pub const days = 28
@@ -23,7 +24,11 @@ pub type Season {
   // Every day has its sky, and everybody lives through all of them.
   claim @skies.size == days
   claim every each in @diaries { each.entries.size == hours }
+
+  // Every catch and mishap fits that day's sky, and the light in each patch is shared out from the
+  // top down.
   claim every each in @diaries { fits_skies(each, @skies) }
+  claim are_shared_out(@diaries, hours, @skies)
 
 // The lanes from the top down. Growers at the same depth jostle for position once a day.
 fn pecking_order(diaries: [Diary], edit rng: random.Rng) -> List<Int> {
@@ -33,6 +38,12 @@ fn pecking_order(diaries: [Diary], edit rng: random.Rng) -> List<Int> {
   rng.shuffle(edit lanes)
   lanes.sort_by(lane => Int(diaries[lane].method.depth))
   lanes
+}
+
+// The water and the diaries agree about a patch, partway through an hour.
+spec fn is_in_step(water: Water, diaries: [Diary], patch: Patch, at: Int, now: Now) -> Bool {
+  fell = lake.light_on(patch, now.sky, now.hour)
+  is_under_way(stack_in(diaries, patch, at), fell, water.left[Int(patch)], water.heads[Int(patch)])
 }
 
 fn swim_hour(edit diaries: List<Diary>, order: [Int], now: Now, edit rng: random.Rng) {
@@ -48,13 +59,24 @@ fn swim_hour(edit diaries: List<Diary>, order: [Int], now: Now, edit rng: random
       and diary.fits_sky(each.entries[at], each.method.depth, now.sky)
   }
 
+  claim every patch: Patch {
+    is_shared_out(stack_in(diaries, patch, at), lake.light_on(patch, now.sky, now.hour))
+  }
+
   // All together, the growers gain no more than the light that falls on the lake.
   claim diaries.sum(each => each.harvest) - (old diaries).sum(each => each.harvest)
     <= Water(now.sky, now.hour).left.sum()
 
   var water = Water(now.sky, now.hour)
+  prove every patch: Patch { is_in_step(water, diaries, patch, at, now) } by {
+    sharing.nobody_yet(stack_in(diaries, patch, at), lake.light_on(patch, now.sky, now.hour))
+  }
+
   for turn, lane in order {
     invariant diaries.size == old diaries.size and water.is_under(now.sky, now.hour)
+    invariant diaries.sum(each => each.harvest) + water.left.sum()
+      == (old diaries).sum(each => each.harvest) + Water(now.sky, now.hour).left.sum()
+    invariant every patch: Patch { is_in_step(water, diaries, patch, at, now) }
     invariant every other, each in diaries {
       each.method == (old diaries)[other].method
         and each.entries.size == at + order[..turn].count_of(other)
@@ -63,7 +85,25 @@ fn swim_hour(edit diaries: List<Diary>, order: [Int], now: Now, edit rng: random
           or diary.fits_sky(each.entries[at], each.method.depth, now.sky))
     }
 
+    spec before = diaries
+    spec left = water.left
+    prove diaries[lane].entries.size == at
     diaries[lane].live_hour(now, edit water, edit rng)
+    prove every patch: Patch { is_in_step(water, diaries, patch, at, now) } by {
+      stack = stack_in(before, patch, at)
+      if diaries[lane].basking_in(patch, at) is some(basking) {
+        prove stack_in(diaries, patch, at) == stack.with_item_at(lane, basking)
+        sharing.one_more(
+          stack,
+          lake.light_on(patch, now.sky, now.hour),
+          left[Int(patch)],
+          lane,
+          basking,
+        )
+      } else {
+        prove stack_in(diaries, patch, at) == stack
+      }
+    }
   }
 }
 
@@ -76,6 +116,7 @@ pub fn swim(methods: [Method], climate: Climate, edit rng: random.Rng) -> Season
   var diaries = methods.map(method => Diary(method)), skies = List<Sky>()
   for day in 1..=days {
     invariant skies.size == day - 1 and diaries.size == methods.size
+    invariant are_shared_out(diaries, (day - 1) * lake.hours_per_day, skies)
     invariant every each in diaries { fits_skies(each, skies) }
     invariant every lane, each in diaries {
       each.method == methods[lane] and each.entries.size == (day - 1) * lake.hours_per_day
@@ -85,14 +126,24 @@ pub fn swim(methods: [Method], climate: Climate, edit rng: random.Rng) -> Season
     skies.push(sky)
     order = pecking_order(diaries, edit rng)
     for hour in lake.first_hour..=lake.last_hour {
+      spec at = (day - 1) * lake.hours_per_day + hour - lake.first_hour
+
       invariant diaries.size == methods.size
+      invariant are_shared_out(diaries, at, skies)
       invariant every each in diaries { fits_skies(each, skies) }
       invariant every lane, each in diaries {
-        each.method == methods[lane]
-          and each.entries.size == (day - 1) * lake.hours_per_day + hour - lake.first_hour
+        each.method == methods[lane] and each.entries.size == at
       }
 
+      spec before = diaries
       swim_hour(edit diaries, order, Now { day, hour, sky, climate }, edit rng)
+      prove every past in 0..at {
+        every patch: Patch {
+          stack_in(diaries, patch, past) == stack_in(before, patch, past)
+        }
+      } by {
+        sharing.stack_stays(before, diaries, patch, past)
+      }
     }
   }
 
