@@ -25,6 +25,14 @@ pub type Round {
   claim @packet.method == @season.diaries[@winner].method
   claim @packet.harvest == @season.diaries[@winner].harvest
   claim every rival in @season.diaries { rival.harvest <= @packet.harvest }
+  claim @packet.number == @number and @number >= 1
+
+  // A tie went to whoever comes first in the register.
+  claim every lane in 0..@winner { @season.diaries[lane].harvest < @packet.harvest }
+
+  // Every lane has a grower, who swam by her own method.
+  claim @growers.size == lanes and @season.diaries.size == lanes
+  claim every lane, each in @growers { @season.diaries[lane].method == each.method }
 
 pub fn Round.harvest(self, lane: Int) -> Int { @season.diaries[lane].harvest }
 
@@ -35,6 +43,11 @@ pub fn Round.runner_up(self) -> Int {
 pub fn Round.lane_of(self, name: Str) -> Int? { @growers.find_where(each => each.name == name) }
 
 pub fn Round.lanes_using(self, method: habits.Method) -> List<Int> {
+  claim every lane in result { 0 <= lane < lanes and @season.diaries[lane].method == method }
+  claim every lane, each in @season.diaries {
+    if each.method == method { result.has(lane) }
+  }
+
   all_lanes().filter(lane => @growers[lane].method == method)
 }
 
@@ -61,6 +74,8 @@ pub fn Contest.new(seed: Int) -> Contest {
 }
 
 pub fn Contest.first_round(edit self) -> Round {
+  claim result.number == 1
+
   var growers = List<Grower>()
   for _ in 0..lanes {
     growers.push(grower.founder(@registry.name_grower(), edit @rng))
@@ -75,6 +90,13 @@ pub fn Contest.round_after(
   pursuits: [Pursuit],
   forgotten: [Packet],
 ) -> Round {
+  claim result.number == last.number + 1
+
+  // Nobody is replaced before her time.
+  claim every lane, each in last.growers {
+    if last.stays_on(lane) { result.growers[lane].name == each.name }
+  }
+
   number = last.number + 1
   runner_up = last.harvest(last.runner_up())
   market = Market {
@@ -100,6 +122,9 @@ pub fn Contest.round_after(
 }
 
 fn Contest.play(edit self, number: Int, take growers: List<Grower>) -> Round {
+  proved require growers.size == lanes and number >= 1
+  claim result.number == number and result.growers == old growers
+
   climate = if @rng.chance(0.2) { Climate.fair } else { Climate.all[@rng.below(Climate.all.size)] }
   swum = season.swim(growers.map(each => each.method), climate, edit @rng)
   winner = swum.winner()

@@ -1,8 +1,9 @@
 // Things that happened in the lake, which the chronicle cites. An event's fields are private, so
 // the only way to get one is to read it from a round's diaries.
 import ./contest { Round }
-import ./diary { Entry }
+import ./diary { Deed, Entry }
 import ./lake { Hour }
+import ./season
 
 pub fn clock(hour: Hour) -> Text {
   if hour == 12 { "noon" } else if hour < 12 { "{hour} am" } else { "{hour - 12} pm" }
@@ -16,9 +17,17 @@ pub type Sighting {
   pub readonly entry: Entry,
 }
 
+// Whether this is an hour in the diary of the grower in this lane.
+pub spec fn Sighting.is_of(self, round: Round, lane: Int) -> Bool {
+  0 <= lane < round.growers.size
+    and @season == round.number
+    and @grower == round.growers[lane].name
+    and round.season.diaries[lane].entries.get(@at) == @entry
+}
+
 pub fn Sighting.new(round: Round, lane: Int, at: Int) -> Sighting {
   claim result.season == round.number and result.grower == round.growers[lane].name
-  claim result.entry == round.season.diaries[lane].entries[at]
+  claim result.entry == round.season.diaries[lane].entries[at] and result.at == at
 
   entry = round.season.diaries[lane].entries[at]
   Sighting { season: round.number, grower: round.growers[lane].name, at, entry }
@@ -74,6 +83,43 @@ pub type Shading {
 }
   claim @hours > 0
 
+// In the hour at this position, one grower lay above another, and took light that was on its way to
+// her.
+spec fn shades(round: Round, over: Int, under: Int, at: Int) -> Bool {
+  upper = deed_of(round, over, at)
+  lower = deed_of(round, under, at)
+  upper is some(:basked(top))
+    and lower is some(:basked(bottom))
+    and top.patch == bottom.patch
+    and top.above < bottom.above
+    and top.caught > 0
+}
+
+spec fn deed_of(round: Round, lane: Int, at: Int) -> Deed? {
+  (try (try round.season.diaries.get(lane)).entries.get(at)).deed
+}
+
+pub spec fn hours_shaded(round: Round, over: Int, under: Int) -> Int {
+  range_list(0, season.hours).count(at => shades(round, over, under, at))
+}
+
+// Whether this has the names of the growers in these two lanes, all of the hours that the one
+// shaded the other, and the first of them.
+pub spec fn Shading.is_of(self, round: Round, over: Int, under: Int) -> Bool {
+  0 <= over < round.growers.size
+    and 0 <= under < round.growers.size
+    and over != under
+    and @season == round.number
+    and @over == round.growers[over].name
+    and @under == round.growers[under].name
+    and @hours == hours_shaded(round, over, under)
+    and any at, entry in round.season.diaries[over].entries {
+      entry == @first
+        and shades(round, over, under, at)
+        and every earlier in 0..at { not shades(round, over, under, earlier) }
+    }
+}
+
 fn is_shading(over: Entry, under: Entry) -> Bool {
   :basked(upper) = over.deed else return false
   :basked(lower) = under.deed else return false
@@ -82,8 +128,25 @@ fn is_shading(over: Entry, under: Entry) -> Bool {
 
 // Returns none if it never happened.
 pub fn shading(round: Round, over: Int, under: Int) -> Shading? {
+  claim if result is some(found) {
+    found.is_of(round, over, under)
+  } else {
+    hours_shaded(round, over, under) == 0
+  }
+
   var hours = 0, first: Entry? = none
   for at, entry in round.season.diaries[over].entries {
+    invariant hours == range_list(0, at).count(past => shades(round, over, under, past))
+    invariant if first is some(start) {
+      hours > 0 and any began in 0..at {
+        round.season.diaries[over].entries[began] == start
+          and shades(round, over, under, began)
+          and every earlier in 0..began { not shades(round, over, under, earlier) }
+      }
+    } else {
+      hours == 0 and every earlier in 0..at { not shades(round, over, under, earlier) }
+    }
+
     if not is_shading(entry, round.season.diaries[under].entries[at]) { continue }
     hours += 1
     if first is none { first = entry }

@@ -155,6 +155,7 @@ pub fn Season.winner(self) -> Int {
   require not @diaries.is_empty()
   claim 0 <= result < @diaries.size
   claim every rival in @diaries { rival.harvest <= @diaries[result].harvest }
+  claim every lane in 0..result { @diaries[lane].harvest < @diaries[result].harvest }
 
   @diaries.find_max_by(each => each.harvest) else panic("there is an entrant")
 }
