@@ -145,7 +145,14 @@ pub fn Diary.count_of(self, mishap: Mishap) -> Int {
   @entries.count(entry => entry.deed is :hurt(kind, _) and kind == mishap)
 }
 
+// All that she had caught by the end of a day.
+pub spec fn Diary.grown_by(self, day: Int) -> Int {
+  @entries.sum(entry => if entry.day <= day { entry.caught() } else { 0 })
+}
+
 pub fn Diary.harvest_on(self, day: Int) -> Int {
+  claim result == @grown_by(day) - @grown_by(day - 1)
+
   @entries[(day - 1) * lake.hours_per_day..day * lake.hours_per_day].sum(
     entry => Int(entry.caught())
   )

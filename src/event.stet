@@ -57,7 +57,21 @@ pub type Passing {
   leader_caught: Int,
 }
 
+// Whether this has the names of the growers in these two lanes, and what each caught on its day.
+pub spec fn Passing.is_of(self, round: Round, chaser: Int, leader: Int) -> Bool {
+  diaries = round.season.diaries
+  0 <= chaser < round.growers.size
+    and 0 <= leader < round.growers.size
+    and @season == round.number
+    and @chaser == round.growers[chaser].name
+    and @leader == round.growers[leader].name
+    and @chaser_caught == diaries[chaser].grown_by(@day) - diaries[chaser].grown_by(@day - 1)
+    and @leader_caught == diaries[leader].grown_by(@day) - diaries[leader].grown_by(@day - 1)
+}
+
 pub fn Passing.new(round: Round, day: Int, chaser: Int, leader: Int) -> Passing {
+  claim result.day == day and result.is_of(round, chaser, leader)
+
   Passing {
     season: round.number,
     day,

@@ -1,5 +1,6 @@
 // An upset: a rival leads for days on end, and the champion passes her in the second half.
 import ./contest { Round }
+import ./diary { Entry }
 import ./event { Passing, Sighting }
 import ./season
 
@@ -13,11 +14,79 @@ pub data Upset {
   mishap: Sighting?,
 }
 
+// Whether a grower had caught the most by the end of a day. A tie goes to the first lane.
+spec fn leads(round: Round, lane: Int, day: Int) -> Bool {
+  diaries = round.season.diaries
+  0 <= lane < diaries.size and every other, rival in diaries {
+    if other < lane {
+      rival.grown_by(day) < diaries[lane].grown_by(day)
+    } else {
+      rival.grown_by(day) <= diaries[lane].grown_by(day)
+    }
+  }
+}
+
+// Whether the champion took the lead for good on `day`, in the second half, from a rival who had
+// held it for the `days` before, and that was long enough.
+spec fn is_upset(round: Round, rival: Int, day: Int, days: Int) -> Bool {
+  rival != round.winner
+    and 15 <= day <= 28
+    and 5 <= days < day
+    and (every past in day - days..day { leads(round, rival, past) })
+    and every later in day..=28 { leads(round, round.winner, later) }
+}
+
+// Whether a mishap in this hour would have had its victim laid up on `day`.
+spec fn lays_up(entry: Entry, day: Int) -> Bool {
+  entry.deed is :hurt(_, _) and entry.day <= day <= entry.day + 1
+}
+
+// Whether this is an upset of the rival in this lane, with the whole of her time in front, and her
+// mishap if she had one.
+spec fn Upset.is_of(self, round: Round, rival: Int) -> Bool {
+  day = @passing.day
+  began = day - @days_in_front
+  is_upset(round, rival, day, @days_in_front)
+    and (began == 1 or not leads(round, rival, began - 1))
+    and @passing.is_of(round, round.winner, rival)
+    and if @mishap is some(sighting) {
+      sighting.is_of(round, rival) and lays_up(sighting.entry, day)
+    } else {
+      every entry in round.season.diaries[rival].entries { not lays_up(entry, day) }
+    }
+}
+
+// An upset that is told really happened, and one that happened is told.
+pub spec fn is_true_of(told: Upset?, round: Round) -> Bool {
+  if told is some(upset) {
+    any rival in 0..round.growers.size { upset.is_of(round, rival) }
+  } else {
+    every rival in 0..round.growers.size {
+      every day in 15..=28 { not is_upset(round, rival, day, 5) }
+    }
+  }
+}
+
 // The lane that's in front at the end of each day.
 fn leaders(round: Round) -> List<Int> {
+  claim result.size == season.days
+  claim every at, lane in result { leads(round, lane, at + 1) }
+
   var totals = List.filled(round.growers.size, 0), in_front = List<Int>()
   for day in 1..=season.days {
-    for lane, diary in round.season.diaries { totals[lane] += diary.harvest_on(day) }
+    invariant totals.size == round.growers.size and in_front.size == day - 1
+    invariant every lane, diary in round.season.diaries { totals[lane] == diary.grown_by(day - 1) }
+    invariant every at, lane in in_front { leads(round, lane, at + 1) }
+
+    for lane, diary in round.season.diaries {
+      invariant totals.size == round.growers.size
+      invariant every other, each in round.season.diaries {
+        totals[other] == each.grown_by(if other < lane { day } else { day - 1 })
+      }
+
+      totals[lane] += diary.harvest_on(day)
+    }
+
     in_front.push(totals.find_max_by(total => total) else panic("there are entrants"))
   }
 
@@ -36,7 +105,16 @@ fn toppled(in_front: [Int], winner: Int) -> Reign? {
 }
 
 pub fn find(round: Round) -> Upset? {
-  reign = try toppled(leaders(round), round.winner)
+  claim is_true_of(result, round)
+
+  in_front = leaders(round)
+  prove every each in round.season.diaries { each.grown_by(season.days) == each.harvest }
+  prove in_front[season.days - 1] == round.winner
+  prove every lane in 0..round.growers.size {
+    every day in 1..=season.days { leads(round, lane, day) == (in_front[day - 1] == lane) }
+  }
+
+  reign = try toppled(in_front, round.winner)
   day = reign.last_day + 1
   hurt_at = round.season.diaries[reign.lane].entries.find_where(
     entry => entry.deed is :hurt(_, _) and day - 1 <= entry.day <= day
