@@ -22,6 +22,10 @@ pub type History {
   pub readonly round: Round,
   pub readonly news: News,
 }
+  // The archive has had every round, and the news is true of them.
+  claim @archive.rounds.last() == @round
+  claim upset.is_true_of(@news.upset, @round)
+  claim archive.is_true_of(@news.revival, @archive.rounds)
 
 // A history of one season.
 pub fn History.new(seed: Int) -> History {
@@ -32,6 +36,8 @@ pub fn History.new(seed: Int) -> History {
 }
 
 pub fn History.advance(edit self) {
+  claim @archive.rounds == old @archive.rounds + [@round]
+
   next = @contest.round_after(@round, @ledger.pursuits(), @archive.forgotten(@round.number))
   grudges = @ledger.review(@round, next)
   revival = @archive.file(next)
