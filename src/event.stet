@@ -134,6 +134,12 @@ pub spec fn Shading.is_of(self, round: Round, over: Int, under: Int) -> Bool {
     }
 }
 
+pub spec fn Shading.happened_in(self, round: Round) -> Bool {
+  any over in 0..round.growers.size {
+    any under in 0..round.growers.size { @is_of(round, over, under) }
+  }
+}
+
 fn is_shading(over: Entry, under: Entry) -> Bool {
   :basked(upper) = over.deed else return false
   :basked(lower) = under.deed else return false
@@ -142,6 +148,7 @@ fn is_shading(over: Entry, under: Entry) -> Bool {
 
 // Returns none if it never happened.
 pub fn shading(round: Round, over: Int, under: Int) -> Shading? {
+  claim if result is some(found) { found.happened_in(round) }
   claim if result is some(found) {
     found.is_of(round, over, under)
   } else {

@@ -22,7 +22,52 @@ pub type Turn =
 
 pub data Development { grudge: Grudge, turn: Turn }
 
+// In the terms below, `rounds` is every season so far, in order.
+
+// The hours in this round that the injured party spent shading the one who had shaded her.
+spec fn hours_returned(cause: Shading, round: Round) -> Int {
+  holder = round.lane_of(cause.under) else return 0
+  enemy = round.lane_of(cause.over) else return 0
+  event.hours_shaded(round, holder, enemy)
+}
+
+// Whether its cause happened and was enough for a grudge, and its score is what has happened since.
+spec fn Grudge.is_true_of(self, rounds: [Round]) -> Bool {
+  rounds.get(@cause.season - 1) is some(round)
+    and @cause.happened_in(round)
+    and @cause.hours >= 24
+    and @hours_repaid == rounds[@cause.season..].sum(later => hours_returned(@cause, later))
+}
+
+// Whether the grudge took this turn in this round.
+spec fn is_turn_of(turn: Turn, grudge: Grudge, round: Round) -> Bool {
+  (holder, enemy) = (grudge.cause.under, grudge.cause.over)
+  is_even = grudge.hours_repaid >= grudge.cause.hours
+  match turn {
+    :born => grudge.cause.season == round.number
+      and (grudge.motive != :robbed or enemy == round.packet.champion)
+    :nursed =>
+      not is_even and round.lane_of(holder) is not none and round.lane_of(enemy) is not none
+    :repaid(revenge) =>
+      is_even and revenge.happened_in(round) and revenge.over == holder and revenge.under == enemy
+    :forgiven => not is_even and holder == round.packet.champion
+    :buried(name) => (name == holder or name == enemy)
+      and every each in round.growers { each.name != name }
+  }
+}
+
+// Whether this is true news of the latest round.
+pub spec fn Development.is_true_of(self, rounds: [Round]) -> Bool {
+  rounds.last() is some(round) and @grudge.is_true_of(rounds) and is_turn_of(@turn, @grudge, round)
+}
+
 pub type Ledger { open: List<Grudge> = [] }
+  claim @open.size <= 2
+  claim every grudge in @open { grudge.hours_repaid < grudge.cause.hours }
+
+pub spec fn Ledger.is_true_of(self, rounds: [Round]) -> Bool {
+  every grudge in @open { grudge.is_true_of(rounds) }
+}
 
 pub fn Ledger.new() -> Ledger { Ledger {} }
 
@@ -31,6 +76,10 @@ pub fn Ledger.pursuits(self) -> List<Pursuit> {
 }
 
 fn Grudge.advance(edit self, round: Round) -> Turn {
+  proved require @hours_repaid < @cause.hours
+  claim @cause == old @cause and result != :born and is_turn_of(result, self, round)
+  claim @hours_repaid == old @hours_repaid + hours_returned(@cause, round)
+
   holder = round.lane_of(@cause.under) else return :buried(@cause.under)
   enemy = round.lane_of(@cause.over) else return :buried(@cause.over)
   if event.shading(round, holder, enemy) is some(revenge) {
@@ -43,6 +92,13 @@ fn Grudge.advance(edit self, round: Round) -> Turn {
 
 // The deposed champion's grievance against whichever buyer of her packet shaded her most.
 fn betrayal(last: Round, round: Round) -> Shading? {
+  // The one in the shade was last season's champion, and the other swam by her packet.
+  claim if result is some(cause) {
+    any buyer, each in round.season.diaries {
+      each.method == last.packet.method and cause.is_of(round, buyer, last.winner)
+    }
+  }
+
   buyers = round.lanes_using(last.packet.method)
     .filter(lane => round.growers[lane].origin == :bought(last.packet.variety))
   shadings = buyers.filter_map(lane => event.shading(round, lane, last.winner))
@@ -61,13 +117,50 @@ fn Ledger.has_room_for(self, cause: Shading, round: Round) -> Bool {
 }
 
 // Moves each open grudge on by a season, and opens at most one more.
-pub fn Ledger.review(edit self, last: Round, round: Round) -> List<Development> {
+pub fn Ledger.review(
+  edit self,
+  last: Round,
+  round: Round,
+  before: ProofOnly<List<Round>>,
+) -> List<Development> {
+  spec rounds = before + [round]
+  proved require @is_true_of(before) and round.number == before.size + 1
+  claim @is_true_of(rounds) and every each in result { each.is_true_of(rounds) }
+
+  // Every grudge that was open is heard of again, and stays open just if it was nursed.
+  claim old @open.size <= result.size <= old @open.size + 1
+  claim every at, each in result {
+    if at < old @open.size {
+      each.grudge.cause == (old @open)[at].cause and each.turn != :born
+    } else {
+      each.turn == :born
+    }
+  }
+
+  claim @open == result.filter(each => each.turn is :born | :nursed).map(each => each.grudge)
+
   var news = List<Development>(), grievances = List<Grudge>()
   if event.shading(round, round.winner, round.runner_up()) is some(cause) {
     grievances.push(Grudge { motive: :robbed, cause })
   }
 
-  for past in replace(edit @open, []) {
+  for at, past in replace(edit @open, []) {
+    invariant news.size == at and @open.size <= at
+    invariant every earlier, each in news {
+      each.grudge.cause == (old @open)[earlier].cause
+        and each.turn != :born
+        and each.is_true_of(rounds)
+    }
+
+    invariant @open == news.filter(each => each.turn is :born | :nursed).map(each => each.grudge)
+    invariant every each in @open {
+      each.is_true_of(rounds) and each.hours_repaid < each.cause.hours
+    }
+
+    invariant every each in grievances {
+      each.hours_repaid == 0 and each.cause.happened_in(round) and is_turn_of(:born, each, round)
+    }
+
     var grudge = copy past
     turn = grudge.advance(round)
     if turn is :nursed { @open.push(grudge) }

@@ -26,6 +26,8 @@ pub type History {
   claim @archive.rounds.last() == @round
   claim upset.is_true_of(@news.upset, @round)
   claim archive.is_true_of(@news.revival, @archive.rounds)
+  claim @ledger.is_true_of(@archive.rounds)
+  claim every each in @news.grudges { each.is_true_of(@archive.rounds) }
 
 // A history of one season.
 pub fn History.new(seed: Int) -> History {
@@ -39,7 +41,7 @@ pub fn History.advance(edit self) {
   claim @archive.rounds == old @archive.rounds + [@round]
 
   next = @contest.round_after(@round, @ledger.pursuits(), @archive.forgotten(@round.number))
-  grudges = @ledger.review(@round, next)
+  grudges = @ledger.review(@round, next, @archive.rounds)
   revival = @archive.file(next)
   @news = News { fad: Fad(@round, next), upset: upset.find(next), grudges, revival }
   @round = next
