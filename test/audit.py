@@ -4,6 +4,7 @@
 It knows only what the built program, $PROGRAM, prints, and shares no code with it.
 """
 import collections
+import functools
 import os
 import re
 import subprocess
@@ -11,6 +12,9 @@ import subprocess
 SEEDS = range(40)
 PATCHES = ["West Roots", "West Shelf", "West Basin", "West Deep", "Sunken Tree",
            "East Deep", "East Basin", "East Shelf", "East Roots"]
+TRADITION = "Rise at eight. Chase the sun east, then west. Shun the anemones. Ride the surface."
+SKIES = {"clear": (90, 90), "blazing": (100, 100), "mist": (50, 90), "squall": (90, 45), "overcast": (65, 65)}
+SHARES = {"surface": 12, "deep": 11}
 NAME = r"([A-Z][a-z]+ [A-Z][a-z]+(?: No\. \d+)?)"
 Row = collections.namedtuple("Row", "season day hour sky grower deed patch depth above caught")
 seen = collections.Counter()
@@ -29,19 +33,46 @@ def hour_of(clock):
     return 12 if clock == "noon" else int(clock[:-3]) + 12 * clock.endswith("pm")
 
 
+class Diary(list):
+    """One grower's rows for one season. It's hashed by identity, so that its habits can be cached."""
+    __hash__ = object.__hash__
+
+
 def read_log(seed):
-    """Returns each grower's rows, by season and then by name."""
-    log = collections.defaultdict(lambda: collections.defaultdict(list))
+    """Returns each grower's rows, by season and then by name, in the order of the register."""
+    habits.cache_clear()
+    log = collections.defaultdict(lambda: collections.defaultdict(Diary))
     for line in run("--seed", seed, "--log").splitlines()[1:]:
-        row = Row(*(int(cell) if cell.isdigit() else cell for cell in line.split("\t")))
+        season, day, hour, sky, grower, deed, patch, depth, above, caught = line.split("\t")
+        row = Row(int(season), int(day), int(hour), sky, grower, deed, patch, depth,
+                  None if above == "-" else int(above), int(caught))
         log[row.season][row.grower].append(row)
-    return log
+    return {season: dict(growers) for season, growers in log.items()}
 
 
 def harvest(rows):
     return sum(row.caught for row in rows)
 
 
+def standings(growers):
+    """The names from first place to last. The sort is stable, so a tie goes by the register."""
+    return sorted(growers, key=lambda name: -harvest(growers[name]))
+
+
+@functools.lru_cache(maxsize=None)
+def light_on(patch, sky, hour):
+    """The glints that fall on a patch. For three hours at each end of the day, a ridge shades one shore."""
+    sun = {5: 0, 6: 850, 7: 950, 16: 950, 17: 850}.get(hour, 1000) * SKIES[sky][hour >= 12] // 100
+    from_west = PATCHES.index(patch)
+    return sun // 4 if 8 - from_west < 9 - hour or from_west < hour - 14 else sun
+
+
+def unshaded(rows):
+    return sum(light_on(row.patch, row.sky, row.hour) * SHARES[row.depth] // 100
+               for row in rows if row.deed == "basked")
+
+
+@functools.lru_cache(maxsize=None)
 def habits(rows):
     """Works out a grower's directions from nothing but where and when she was seen."""
     basking = [row for row in rows if row.deed == "basked"]
@@ -62,6 +93,33 @@ def habits(rows):
     ])
 
 
+def followers_of(directions, growers):
+    return [name for name, rows in growers.items() if habits(rows) == directions]
+
+
+def check_log(growers):
+    """The log has every waking hour once, and its catches are what the light allows."""
+    assert len(growers) == 36
+    stacks = collections.defaultdict(list)
+    for rows in growers.values():
+        waking = {5: range(5, 14), 8: range(8, 16), 10: range(10, 18)}[rows[0].hour]
+        assert [(row.day, row.hour) for row in rows] == [(day, hour) for day in range(1, 29) for hour in waking]
+        mends_through = 0
+        for row in rows:
+            assert (row.deed == "mending") == (row.day <= mends_through), row
+            if row.deed == "basked":
+                stacks[row.day, row.hour, row.patch].append(row)
+            else:
+                assert row.caught == 0, row
+            if row.deed in ("stung", "scorched"):
+                mends_through = row.day + 1
+    for (_, hour, patch), stack in stacks.items():
+        light = light_on(patch, stack[0].sky, hour)
+        for above, row in enumerate(sorted(stack, key=lambda row: (row.depth == "deep", row.above))):
+            assert (row.above, row.caught) == (above, light * SHARES[row.depth] // 100), row
+            light -= row.caught
+
+
 Packet = collections.namedtuple("Packet", "number variety champion directions harvest text")
 
 
@@ -75,20 +133,38 @@ def read_packets(chronicle):
     return packets
 
 
+def check_boast(packet, rows):
+    """She boasts of her stings if she had any, or else of her scorchings, or else of neither."""
+    boast = re.search(r'grains of sugar! "(.*)" \(', packet.text)[1]
+    deeds = collections.Counter(row.deed for row in rows)
+    mishap = "stung" if deeds["stung"] else "scorched" if deeds["scorched"] else None
+    times = re.search(r"(\d+) times", boast.replace("once", "1 times").replace("twice", "2 times"))
+    assert bool(times) == bool(mishap), boast
+    if mishap:
+        assert int(times[1]) == deeds[mishap], boast
+        assert re.search("Stung|anemones" if mishap == "stung" else "[Ss]corched|The sun", boast), boast
+        seen[f"boast: {mishap}"] += 1
+
+
 def check_packet(packet, growers):
     rows = growers[packet.champion]
     assert packet.directions == habits(rows), packet
     assert packet.harvest == harvest(rows) == max(map(harvest, growers.values())), packet
+    assert packet.champion == standings(growers)[0], packet
+    check_boast(packet, rows)
     seen["packet"] += 1
 
 
+Report = collections.namedtuple("Report", "text prose notes")
+
+
 def read_reports(chronicle):
-    """Returns each season's prose on one line, and its footnotes by their numbers."""
+    """Returns each season's report as it's typed, its prose on one line, and its footnotes by their numbers."""
     reports = {}
     for season, text in re.findall(r"^SEASON (\d+):.*\n-+\n((?:.*\n)*?).*\n.*MASTIGIAS", chronicle, re.M):
         prose, *notes = re.split(r"^ +\[\d+\] ", text, flags=re.M)
-        reports[int(season)] = (" ".join(prose.split()),
-                                {at + 1: " ".join(note.split()) for at, note in enumerate(notes)})
+        reports[int(season)] = Report(prose, " ".join(prose.split()),
+                                      {at + 1: " ".join(note.split()) for at, note in enumerate(notes)})
     return reports
 
 
@@ -105,19 +181,97 @@ def check_sighting(note, log):
     return row
 
 
-def check_fad(prose, notes, packet, catalog, log):
+def check_weather(prose, growers):
+    """Returns the sky that the weather line counts, or "stings"."""
+    line, count = re.match(r"(\D*(\d+) (?:day|sting)s?[^.]*)\.", prose).groups()
+    words = {"clear": "[Cc]lear", "blazing": "blaz", "mist": "[Mm]ist", "squall": "squalls|poured", "stings": "anemones"}
+    (kind,) = [kind for kind, pattern in words.items() if re.search(pattern, line)]
+    rows = [row for diary in growers.values() for row in diary]
+    if kind == "stings":
+        assert int(count) == sum(row.deed == "stung" for row in rows), line
+    else:
+        assert int(count) == len({row.day for row in rows if row.sky == kind}), line
+    seen[f"weather: {kind}"] += 1
+    return kind
+
+
+def check_opening(prose, growers):
+    assert f"Of 36 growers, {len(followers_of(TRADITION, growers))} chased the sun" in prose, prose
+
+
+def check_uptake(prose, packet, was_wet, log):
+    sales = prose.split(" Promised ")[0]
+    assert packet.variety in sales.upper(), prose
+    assert ("rain pulped" in sales) == was_wet, prose
+    last = log[packet.number]
+    if before := re.search(r"(?:from|there had been) (\d+)", sales):
+        assert int(before[1]) == len(followers_of(packet.directions, last)), prose
+        assert int(before[1]) < len(followers_of(packet.directions, log[packet.number + 1])), prose
+        seen["uptake"] += 1
+    if margin := re.search(r"had won by ([\d,]+) grain", sales):
+        assert number(margin[1]) == packet.harvest - harvest(last[standings(last)[1]]), prose
+        seen["margin"] += 1
+
+
+def check_blame(prose, promised, diaries):
+    """Returns what became of the fad. The crowd is blamed only if shade cost more than all else did."""
+    mean = sum(map(harvest, diaries)) // len(diaries)
+    alone = sum(map(unshaded, diaries)) // len(diaries)
+    if mean >= promised * 9 / 10:
+        verdict, words = "held", "For once, the advice was sound."
+    elif alone - mean <= promised - alone:
+        verdict, words = "weathered", "It was the season's fault more than the crowd's."
+    else:
+        verdict = "sagged" if mean >= promised * 2 / 3 else "collapsed"
+        words = f"Unshaded, they would have had {alone:,}."
+    assert f"its growers averaged {mean:,}. {words}" in prose, (words, prose)
+    assert bool(re.search(r"\]\. Promised", prose)) == (verdict in ("sagged", "collapsed")), prose
+    assert bool(re.search(r"(snug|jostling) \[", prose)) == (verdict == "sagged"), prose
+    seen[f"fad: {verdict}"] += 1
+    return verdict
+
+
+def check_authors_place(prose, author, growers):
+    place = standings(growers).index(author) + 1
+    told = re.findall(rf"{NAME}(?:, who wrote the packet,)? (?:slipped to|came|finished|followed her own advice into) "
+                      r"(\d+)(?:st|nd|rd|th)", prose)
+    assert told == ([] if place == 1 else [(author, str(place))]), prose
+
+
+def check_chart(text, crush, followers, champion, growers):
+    """The chart is of the hour of the crush, and has each patch's growers from the top down."""
+    lines, day, clock = re.search(r"^  W ~+ E\n((?:.*\n)*?) +Day (\d+), (.*?)\.  O the fad", text, re.M).groups()
+    assert (int(day), hour_of(clock)) == (crush.day, crush.hour), text
+    drawn = ["".join(line[5 + 7 * at:12 + 7 * at].strip() for line in lines.splitlines()) for at in range(9)]
+    basking = sorted((row for rows in growers.values() for row in rows
+                      if (row.day, row.hour, row.deed) == (crush.day, crush.hour, "basked")), key=lambda row: row.above)
+    marks = {**dict.fromkeys(followers, "O"), champion: "@"}
+    assert drawn == ["".join(marks.get(row.grower, ".") for row in basking if row.patch == patch)
+                     for patch in PATCHES], text
+    seen["chart"] += 1
+
+
+def check_fad(report, packet, catalog, log):
+    prose, notes = report.prose, report.notes
     growers = log[packet.number + 1]
-    followers = [name for name, rows in growers.items() if habits(rows) == packet.directions]
+    followers = followers_of(packet.directions, growers)
     assert int(re.search(r"(\d+) growers?\b", prose)[1]) == len(followers), prose
     promised, mean = re.search(r"Promised ([\d,]+) grains, its growers averaged ([\d,]+)", prose).groups()
     assert number(promised) == packet.harvest, prose
     assert number(mean) == sum(harvest(growers[name]) for name in followers) // len(followers), prose
     assert f" {packet.number} {packet.variety} {promised} {len(followers)} {mean} " in catalog, catalog
+    check_authors_place(prose, packet.champion, growers)
+    verdict = check_blame(prose, packet.harvest, [growers[name] for name in followers])
+    assert ("O the fad" in prose) == (verdict == "collapsed"), prose
     if crush := re.search(r"\[(\d+)\]\. Promised", prose):
         row = check_sighting(notes[int(crush[1])], log)
         assert row.season == packet.number + 1 and row.grower in followers and row.above > 0, prose
         assert row.hour >= 6, "nobody is shaded before dawn"
         assert number(mean) < packet.harvest, prose
+        assert row.above == max(each.above for name in followers for each in growers[name]
+                                if each.deed == "basked" and each.hour >= 6), prose
+        if verdict == "collapsed":
+            check_chart(report.text, row, followers, standings(growers)[0], growers)
         seen["collapse"] += 1
 
 
@@ -207,10 +361,14 @@ def audit(seed):
     reports = read_reports(chronicle)
     catalog = " ".join(chronicle.split("THE BACK CATALOG")[1].upper().split())
     assert list(packets) == list(reports) == list(log)
-    assert "word for word" in reports[len(reports)][0], "the story ends on a revival"
+    assert "word for word" in reports[len(reports)].prose, "the story ends on a revival"
+    weather = {}
     for season, packet in packets.items():
+        check_log(log[season])
         check_packet(packet, log[season])
-        prose, notes = reports[season]
+        report = reports[season]
+        prose, notes = report.prose, report.notes
+        weather[season] = check_weather(prose, log[season])
         assert set(map(int, re.findall(r"\[(\d+)\]", prose))) == set(notes), prose
         check_win(prose, packet, log[season])
         if " upset" in prose:
@@ -218,8 +376,11 @@ def audit(seed):
         check_grudges(prose, notes, season, log)
         if "*** NE" in packet.text or "word for word" in prose:
             check_revival(prose, notes, packet, packets, log)
-        if season > 1:
-            check_fad(prose, notes, packets[season - 1], catalog, log)
+        if season == 1:
+            check_opening(prose, log[season])
+        else:
+            check_uptake(prose, packets[season - 1], weather[season - 1] == "squall", log)
+            check_fad(report, packets[season - 1], catalog, log)
 
 
 for seed in SEEDS:
@@ -228,4 +389,7 @@ for seed in SEEDS:
 
 # A check that never ran has shown nothing.
 print(seen)
-assert all(seen[kind] >= 10 for kind in ["packet", "collapse", "upset", "mishap", "grudge", "revenge", "revival"])
+for kind in ["packet", "collapse", "upset", "mishap", "grudge", "revenge", "revival", "uptake", "margin", "chart",
+             "boast: stung", "boast: scorched", "fad: held", "fad: weathered", "fad: sagged", "fad: collapsed",
+             "weather: clear", "weather: blazing", "weather: mist", "weather: squall", "weather: stings"]:
+    assert seen[kind] >= 10, kind
