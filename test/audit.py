@@ -5,6 +5,7 @@ It knows only what the built program, $PROGRAM, prints, and shares no code with 
 """
 import collections
 import functools
+import itertools
 import os
 import re
 import subprocess
@@ -155,15 +156,15 @@ def check_packet(packet, growers):
     seen["packet"] += 1
 
 
-Report = collections.namedtuple("Report", "text prose notes")
+Report = collections.namedtuple("Report", "headline text prose notes")
 
 
 def read_reports(chronicle):
     """Returns each season's report as it's typed, its prose on one line, and its footnotes by their numbers."""
     reports = {}
-    for season, text in re.findall(r"^SEASON (\d+):.*\n-+\n((?:.*\n)*?).*\n.*MASTIGIAS", chronicle, re.M):
+    for season, headline, text in re.findall(r"^SEASON (\d+): (.*)\n-+\n((?:.*\n)*?).*\n.*MASTIGIAS", chronicle, re.M):
         prose, *notes = re.split(r"^ +\[\d+\] ", text, flags=re.M)
-        reports[int(season)] = Report(prose, " ".join(prose.split()),
+        reports[int(season)] = Report(headline, prose, " ".join(prose.split()),
                                       {at + 1: " ".join(note.split()) for at, note in enumerate(notes)})
     return reports
 
@@ -287,8 +288,24 @@ def check_win(prose, packet, growers):
     assert alike == 1 + (int(others[1]) if others else 0), prose
 
 
+def find_upset(growers):
+    """Returns the rival whom the champion passed, her days in front and the day, if that was an upset."""
+    totals = {}
+    for name, rows in growers.items():
+        daily = [harvest(day) for _, day in itertools.groupby(rows, key=lambda row: row.day)]
+        totals[name] = list(itertools.accumulate(daily))
+    leaders = [max(growers, key=lambda name: totals[name][day]) for day in range(28)]
+    spells = [(name, len(list(days))) for name, days in itertools.groupby(leaders)]
+    day = 29 - spells[-1][1]
+    return (*spells[-2], day) if day >= 15 and spells[-2][1] >= 5 else None
+
+
 def check_upset(prose, notes, packet, log):
     growers = log[packet.number]
+    upset = find_upset(growers)
+    assert (" upset" in prose) == bool(upset), (upset, prose)
+    if not upset:
+        return
 
     def caught(name, first_day, last_day):
         return harvest(row for row in growers[name] if first_day <= row.day <= last_day)
@@ -298,6 +315,7 @@ def check_upset(prose, notes, packet, log):
 
     leader, reign = re.search(rf"{NAME} had led for (\d+) days", prose).groups()
     day, cited = map(int, re.search(r"[Oo]n day (\d+) she was [a-z ]+ \[(\d+)\]", prose).groups())
+    assert (leader, int(reign), day) == upset, prose
     assert all(leads(leader, past) for past in range(day - int(reign), day)), prose
     assert all(leads(packet.champion, later) for later in range(day, 29)), prose
     assert notes[cited].replace(",", "") == (
@@ -308,6 +326,8 @@ def check_upset(prose, notes, packet, log):
         assert (row.season, row.grower) == (packet.number, leader) and day - row.day in (0, 1), prose
         assert row.deed == ("stung" if blow[1] == "an anemone" else "scorched"), prose
         seen["mishap"] += 1
+    else:
+        assert not any(row.deed in ("stung", "scorched") and day - row.day in (0, 1) for row in growers[leader]), prose
     seen["upset"] += 1
 
 
@@ -335,10 +355,26 @@ def check_grudges(prose, notes, season, log):
         seen["grudge"] += 1
 
 
+def find_original(packet, packets, log):
+    """Returns the latest packet with the same directions, if they have since been forgotten."""
+    earlier = [each for each in packets.values() if each.number < packet.number and each.directions == packet.directions]
+    if not earlier:
+        return None
+    idle = [not followers_of(packet.directions, log[season]) for season in range(earlier[-1].number, packet.number)]
+    return earlier[-1] if any(first and second for first, second in zip(idle, idle[1:])) else None
+
+
 def check_revival(prose, notes, packet, packets, log):
+    forgotten = find_original(packet, packets, log)
+    assert ("*** NE" in packet.text) == ("word for word" in prose) == bool(forgotten), (forgotten, prose)
+    assert ("Any resemblance" in packet.text) == bool(forgotten), packet
+    if not forgotten:
+        return
+
     found = re.search(r"\[(\d+)\]\. It is, word for word, (.*), with which (.*) won season (\d+)\. "
                       r"That was given up in season (\d+) \[(\d+)\], and lay forgotten for (\d+) seasons", prose)
     original, given_up, lapse = packets[int(found[4])], int(found[5]), int(found[7])
+    assert original == forgotten and f"(Any resemblance to {found[2]} is exact.)" in packet.text, prose
     assert original.directions == packet.directions and original.variety != packet.variety, prose
     assert original.variety == found[2].upper(), prose
     assert original.champion == found[3].replace("she herself", packet.champion), prose
@@ -352,7 +388,24 @@ def check_revival(prose, notes, packet, packets, log):
     last, finest = check_sighting(notes[int(found[6])], log), check_sighting(notes[int(found[1])], log)
     assert last.season == given_up and last.grower in followers(given_up), prose
     assert (finest.season, finest.grower) == (packet.number, packet.champion), prose
+    assert finest.caught == max(row.caught for row in log[packet.number][packet.champion]), prose
+    assert (last.day, last.hour) == max((row.day, row.hour) for name in followers(given_up)
+                                        for row in log[given_up][name] if row.deed != "mending"), prose
     seen["revival"] += 1
+
+
+def check_headline(headline, packet, packets, log):
+    last, upset = packets.get(packet.number - 1), find_upset(log[packet.number])
+    if not last:
+        assert headline == "THE CONTEST OPENS", headline
+    elif find_original(packet, packets, log):
+        assert headline == "A SENSATIONAL NOVELTY", headline
+    elif last.champion == packet.champion:
+        assert headline == f"{packet.champion} again".upper(), headline
+    elif upset:
+        assert headline == f"{upset[0]} pipped".upper(), headline
+    else:
+        assert headline == f"{packet.champion} takes the prize".upper() or last.variety in headline, headline
 
 
 def audit(seed):
@@ -361,7 +414,8 @@ def audit(seed):
     reports = read_reports(chronicle)
     catalog = " ".join(chronicle.split("THE BACK CATALOG")[1].upper().split())
     assert list(packets) == list(reports) == list(log)
-    assert "word for word" in reports[len(reports)].prose, "the story ends on a revival"
+    revivals = [season for season, report in reports.items() if "word for word" in report.prose and season >= 6]
+    assert revivals == [len(reports)], "the story ends on the first revival from season 6 on"
     weather = {}
     for season, packet in packets.items():
         check_log(log[season])
@@ -371,11 +425,10 @@ def audit(seed):
         weather[season] = check_weather(prose, log[season])
         assert set(map(int, re.findall(r"\[(\d+)\]", prose))) == set(notes), prose
         check_win(prose, packet, log[season])
-        if " upset" in prose:
-            check_upset(prose, notes, packet, log)
+        check_upset(prose, notes, packet, log)
         check_grudges(prose, notes, season, log)
-        if "*** NE" in packet.text or "word for word" in prose:
-            check_revival(prose, notes, packet, packets, log)
+        check_revival(prose, notes, packet, packets, log)
+        check_headline(report.headline, packet, packets, log)
         if season == 1:
             check_opening(prose, log[season])
         else:
