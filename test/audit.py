@@ -11,6 +11,7 @@ import re
 import subprocess
 
 SEEDS = range(40)
+RARE = ["forgiven"]
 PATCHES = ["West Roots", "West Shelf", "West Basin", "West Deep", "Sunken Tree",
            "East Deep", "East Basin", "East Shelf", "East Roots"]
 TRADITION = "Rise at eight. Chase the sun east, then west. Shun the anemones. Ride the surface."
@@ -355,6 +356,100 @@ def check_grudges(prose, notes, season, log):
         seen["grudge"] += 1
 
 
+Grudge = collections.namedtuple("Grudge", "motive holder enemy season hours repaid")
+
+# How each turn of a grudge may begin, as far as its citation of the cause.
+GOSSIP = {
+    "robbed": ["{holder} spent {hours} hours in the champion's shade {cited}",
+               "{holder} maintains that {enemy} won by lying on her for {hours} hours {cited}"],
+    "betrayed": ["{holder} will not forget {enemy}, who bought her packet and then sat on her for {hours} hours {cited}",
+                 "Of all her customers, {holder} blames {enemy}: {hours} hours, right overhead {cited}",
+                 "{holder} has sworn vengeance on {enemy}, a reader whose underside she studied for {hours} hours {cited}",
+                 "{enemy} says that {hours} hours on top of {holder} {cited}"],
+    "avenged": ["{holder} considers the revenge excessive {cited}", "{holder} has kept her own count {cited}"],
+    "nursed": ["{holder} now goes wherever {enemy} goes {cited}", "{holder} keeps happening to be above {enemy} {cited}",
+               "In the matter of {holder} against {enemy} {cited}"],
+    "repaid": ["{holder} is even with {enemy} {cited}", "{holder} has paid back {enemy} {cited}",
+               "{holder} closed her account with {enemy} {cited}"],
+    "forgiven": ["As champion, {holder} can afford to forgive {enemy} {cited}"],
+    "holder died": ["{holder} has died, and took her grudge against {enemy} {cited}"],
+    "enemy died": ["{enemy} has died, which {holder} regards as cheating {cited}"],
+}
+
+
+def is_told(turn, grudge, report):
+    cause = rf"Season {grudge.season}, from .*: {grudge.enemy} shades {grudge.holder} for {grudge.hours} hours in all\."
+    return any(wording.format(cited=f"[{cited}]", **grudge._asdict()) in report.prose
+               for cited, note in report.notes.items() if re.fullmatch(cause, note) for wording in GOSSIP[turn])
+
+
+def at_surface(directions):
+    return directions.replace("Plant one fathom deep.", "Ride the surface.")
+
+
+def advance(grudge, growers):
+    """Returns the turn that an open grudge takes in this season, and the grudge with its new score."""
+    if grudge.holder not in growers:
+        return "holder died", grudge
+    if grudge.enemy not in growers:
+        return "enemy died", grudge
+    assert habits(growers[grudge.holder]) == at_surface(habits(growers[grudge.enemy])), grudge
+    grudge = grudge._replace(repaid=grudge.repaid + len(shaded_hours(growers, grudge.holder, grudge.enemy)))
+    if grudge.repaid >= grudge.hours:
+        return "repaid", grudge
+    return "forgiven" if grudge.holder == standings(growers)[0] else "nursed", grudge
+
+
+def check_ledger(was_open, report, season, log):
+    """Every open grudge takes the turn that the log gives it, and at most one is born. Returns the open ones."""
+    growers, last = log[season], log.get(season - 1)
+    champion, runner_up = standings(growers)[:2]
+    still_open, grievances = [], [("robbed", runner_up, champion)] if last else []
+    for grudge in was_open:
+        turn, grudge = advance(grudge, growers)
+        assert is_told(turn, grudge, report), (turn, grudge, report)
+        seen[turn] += 1
+        if turn == "nursed":
+            still_open.append(grudge)
+        if turn == "repaid" and grudge.motive == "robbed":
+            grievances.append(("avenged", grudge.enemy, grudge.holder))
+    if last:
+        author = standings(last)[0]
+        grievances += [("betrayed", author, name) for name in followers_of(habits(last[author]), growers)
+                       if name not in last or habits(last[name]) != habits(last[author])]
+
+    # The log of the last season doesn't show who will live to see another.
+    survivors = log.get(season + 1, growers)
+    free = set(survivors) - {name for grudge in still_open for name in (grudge.holder, grudge.enemy)}
+    possible = [Grudge(motive, holder, enemy, season, hours, 0) for motive, holder, enemy in grievances
+                if len(still_open) < 2 and {holder, enemy} <= free and holder != champion
+                and (hours := len(shaded_hours(growers, enemy, holder))) >= 24]
+    born = [grudge for grudge in possible if is_told(grudge.motive, grudge, report)]
+    seen.update(grudge.motive for grudge in born)
+
+    # A betrayal needs a buyer, and the log can't tell her from one who hit on the same method.
+    if possible and possible[0].motive != "betrayed" and season + 1 in log:
+        assert born == possible[:1], (possible, report)
+    phrases = [max(re.split(r"\{\w+\}", wording), key=len) for each in GOSSIP.values() for wording in each]
+    assert len(born) <= 1 and sum(map(report.prose.count, phrases)) == len(was_open) + len(born), report
+    return still_open + born
+
+
+def check_lives(log):
+    """A hatchling lives 6 to 12 seasons, and more only to defend a title. The dead don't return."""
+    lives = collections.defaultdict(list)
+    for season, growers in log.items():
+        for name in growers:
+            lives[name].append(season)
+    champions = {season: standings(growers)[0] for season, growers in log.items()}
+    for name, seasons in lives.items():
+        assert seasons == list(range(seasons[0], seasons[-1] + 1)), name
+        assert all(champions[season - 1] == name for season in seasons[12:]), name
+        if seasons[-1] < len(log):
+            assert champions[seasons[-1]] != name and (seasons[0] == 1 or len(seasons) >= 6), name
+            seen["death"] += 1
+
+
 def find_original(packet, packets, log):
     """Returns the latest packet with the same directions, if they have since been forgotten."""
     earlier = [each for each in packets.values() if each.number < packet.number and each.directions == packet.directions]
@@ -416,7 +511,8 @@ def audit(seed):
     assert list(packets) == list(reports) == list(log)
     revivals = [season for season, report in reports.items() if "word for word" in report.prose and season >= 6]
     assert revivals == [len(reports)], "the story ends on the first revival from season 6 on"
-    weather = {}
+    check_lives(log)
+    weather, grudges = {}, []
     for season, packet in packets.items():
         check_log(log[season])
         check_packet(packet, log[season])
@@ -427,6 +523,7 @@ def audit(seed):
         check_win(prose, packet, log[season])
         check_upset(prose, notes, packet, log)
         check_grudges(prose, notes, season, log)
+        grudges = check_ledger(grudges, report, season, log)
         check_revival(prose, notes, packet, packets, log)
         check_headline(report.headline, packet, packets, log)
         if season == 1:
@@ -443,6 +540,7 @@ for seed in SEEDS:
 # A check that never ran has shown nothing.
 print(seen)
 for kind in ["packet", "collapse", "upset", "mishap", "grudge", "revenge", "revival", "uptake", "margin", "chart",
+             "death", *GOSSIP,
              "boast: stung", "boast: scorched", "fad: held", "fad: weathered", "fad: sagged", "fad: collapsed",
              "weather: clear", "weather: blazing", "weather: mist", "weather: squall", "weather: stings"]:
-    assert seen[kind] >= 10, kind
+    assert seen[kind] >= (1 if kind in RARE else 10), kind
