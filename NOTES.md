@@ -28,6 +28,8 @@
   for at least 5 days.
 - A grudge takes at least 24 hours in one rival's shade. Its holder follows that rival until she has
   returned as many hours, wins the contest, or one of them dies. At most two are open at once.
+- A champion is said to have taken up her method for a grudge only if it changed how she swam. If the
+  grudge kept her from dropping the one that she had, she is said to have stuck to it.
 - A revival is a win by the exact method of an earlier packet, which nobody swam by for at least two
   seasons running since that packet.
 - Without `--seasons`, the chronicle ends at the first revival in season 6 or later.

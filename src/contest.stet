@@ -60,11 +60,17 @@ pub fn Round.stays_on(self, lane: Int) -> Bool {
 pub data Pursuit { pursuer: Text, quarry: Text }
 
 // If both are alive, the pursuer takes her quarry's method, but rides the surface.
-fn Pursuit.begin(self, edit growers: List<Grower>, number: Int) {
+fn Pursuit.begin(self, edit growers: List<Grower>, last: Round) {
   pursuer = growers.find_where(each => each.name == @pursuer) else return
   quarry = growers.find_where(each => each.name == @quarry) else return
   method = habits.Method { ..growers[quarry].method, depth: :surface }
-  growers[pursuer].adopt(method, :pursued(@quarry), number)
+  before = last.growers[pursuer]
+  if method == before.method and method != growers[pursuer].method {
+    // She was about to change it, but never swam any other way.
+    growers[pursuer].adopt(method, :persisted(@quarry), before.since)
+  } else {
+    growers[pursuer].adopt(method, :pursued(@quarry), last.number + 1)
+  }
 }
 
 pub type Contest { rng: random.Rng, registry: Registry }
@@ -117,7 +123,7 @@ pub fn Contest.round_after(
     each.reconsider(harvest, market, edit @rng)
   }
 
-  for pursuit in pursuits { pursuit.begin(edit growers, number) }
+  for pursuit in pursuits { pursuit.begin(edit growers, last) }
   @play(number, growers)
 }
 

@@ -21,6 +21,7 @@ pub type Origin =
   | defied(variety: Text)
   | rummaged(variety: Text)
   | pursued(quarry: Text)
+  | persisted(quarry: Text)  // She had it already, and would have dropped it but for a grudge.
 
 pub data Grower {
   name: Text,

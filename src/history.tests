@@ -62,3 +62,30 @@ test "a seed's history is the same from one build to the next" {
   expect packet.variety == "Imperial Heretic" and packet.champion == "Ida Brackish"
   expect packet.harvest == 20_530
 }
+
+// Before season 15 of seed 14, Lettice is about to change her method when a grudge puts her back on
+// it.
+test "a grudge isn't credited with a method that its holder had already" {
+  var history = History(14)
+  while history.round.number < 15 { history.advance() }
+  champion = history.round.growers[history.round.winner]
+  expect champion.name == "Lettice Bobbin"
+  expect champion.origin == :persisted("Adelaide Lappet") and champion.since == 12
+}
+
+test "a grower dates her method from the season in which she began to swim by it" (seed: Int) {
+  var history = History(seed)
+  for _ in 0..5 {
+    last = copy history.round
+    history.advance()
+    for lane, each in history.round.growers {
+      before = last.growers[lane]
+      if each.name == before.name and each.method == before.method {
+        expect each.since == before.since
+        expect each.origin == before.origin or each.origin is :persisted(_)
+      } else {
+        expect each.since == history.round.number and each.origin is not :persisted(_)
+      }
+    }
+  }
+}

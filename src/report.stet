@@ -191,6 +191,7 @@ fn champions_story(round: Round, news: News, edit speaker: Voice) -> Text {
       "{name} says that her method came in a dream. She was seen {when} with a muddy packet of {variety}.",
     ])
     :pursued(quarry) => "{name} only took up her method to annoy {quarry}, and it came up roses."
+    :persisted(quarry) => "{name} only stuck to her method to annoy {quarry}, and it came up roses."
     :defied(variety) => speaker.pick("defied", [
       "{name} read the {variety} packet {when}, and did otherwise on principle.",
       "{name} has been doing whatever {variety} doesn't, and calls it a philosophy.",

@@ -11,7 +11,7 @@ import re
 import subprocess
 
 SEEDS = range(40)
-RARE = ["forgiven"]
+RARE = ["forgiven", "story: again", "story: persisted"]
 PATCHES = ["West Roots", "West Shelf", "West Basin", "West Deep", "Sunken Tree",
            "East Deep", "East Basin", "East Shelf", "East Roots"]
 TRADITION = "Rise at eight. Chase the sun east, then west. Shun the anemones. Ride the surface."
@@ -489,6 +489,75 @@ def check_revival(prose, notes, packet, packets, log):
     seen["revival"] += 1
 
 
+# A phrase from each wording of how a champion came by her method.
+STORIES = {
+    "again": ["{name} changed nothing and won again"],
+    "raised": ["{name} has never changed a habit", "{name}, who still swims as her mother did"],
+    "bought": ["{name} bought {source} like the rest", "{name} took up {source} {when}, and was too idle",
+               "Nobody had told {name} that {source} was over", "{name} was still growing {source}, to the"],
+    "tinkered": ['{name} changed one habit {when}, and was laughed at for it: "{source}"',
+                 '{name}, who {when} had an idea: "{source}"',
+                 '{name} can\'t leave a method alone. Her amendment {when}: "{source}"',
+                 '{name}, for a whim that took her {when}: "{source}"'],
+    "rummaged": ["{name} found an old {source} packet in the mangrove roots {when},",
+                 "{name} says that her method came in a dream. She was seen {when} with a muddy packet of {source}."],
+    "defied": ["{name} read the {source} packet {when}, and did otherwise",
+               "{name} has been doing whatever {source} doesn't", "{name}, still making a point about {source}."],
+    "pursued": ["{name} only took up her method to annoy {source},"],
+    "persisted": ["{name} only stuck to her method to annoy {source},"],
+}
+
+
+def departures(directions, other):
+    return [habit for habit in re.findall(r"\S[^.]*\.", directions) if habit not in other]
+
+
+def true_stories(packet, since, packets, grudges, log):
+    """Yields each way that the log allows her to have come by her method, and its source."""
+    name, method = packet.champion, packet.directions
+    for quarry in {grudge.enemy for season in range(since, packet.number) for grudge in grudges[season]
+                   if grudge.holder == name and grudge.enemy in log[season + 1]}:
+        yield "persisted", quarry
+    previous = packets.get(since - 1)
+    had = log.get(since - 1, {}).get(name)
+    changes = departures(method, habits(had) if had else TRADITION)
+    if not changes:
+        yield "raised", ""
+        return
+    if len(changes) == 1:
+        yield "tinkered", changes[0]
+    if previous and previous.directions == method:
+        yield "bought", previous.variety
+    if previous and len(departures(method, previous.directions)) >= 3:
+        yield "defied", previous.variety
+    for old in packets.values():
+        if old.directions == method and old.number < since - 2 \
+                and not any(followers_of(method, log[season]) for season in (since - 2, since - 1)):
+            yield "rummaged", old.variety
+    for grudge in grudges.get(since - 1, []):
+        if grudge.holder == name and grudge.enemy in log[since]:
+            yield "pursued", grudge.enemy
+
+
+def check_story(prose, packet, packets, grudges, log):
+    """`grudges` has those that were open at the end of each season."""
+    name, since = packet.champion, packet.number
+    while name in log.get(since - 1, {}) and habits(log[since - 1][name]) == packet.directions:
+        since -= 1
+    when = "this season" if since == packet.number else f"in season {since}"
+    if packet.number > 1 and packets[packet.number - 1].champion == name:
+        assert since < packet.number, prose
+        stories = [("again", "")]
+    else:
+        stories = list(true_stories(packet, since, packets, grudges, log))
+    told = [(kind, wording) for kind, source in stories for wording in STORIES[kind]
+            if wording.format(name=name, when=when, source=source).upper() in prose.upper()]
+    assert len(told) == 1, (stories, when, prose)
+    kind, wording = told[0]
+    assert kind != "bought" or ("like the rest" in wording) == (since == packet.number), prose
+    seen[f"story: {kind}"] += 1
+
+
 def check_headline(headline, packet, packets, log):
     last, upset = packets.get(packet.number - 1), find_upset(log[packet.number])
     if not last:
@@ -512,7 +581,7 @@ def audit(seed):
     revivals = [season for season, report in reports.items() if "word for word" in report.prose and season >= 6]
     assert revivals == [len(reports)], "the story ends on the first revival from season 6 on"
     check_lives(log)
-    weather, grudges = {}, []
+    weather, grudges = {}, {0: []}
     for season, packet in packets.items():
         check_log(log[season])
         check_packet(packet, log[season])
@@ -523,7 +592,8 @@ def audit(seed):
         check_win(prose, packet, log[season])
         check_upset(prose, notes, packet, log)
         check_grudges(prose, notes, season, log)
-        grudges = check_ledger(grudges, report, season, log)
+        grudges[season] = check_ledger(grudges[season - 1], report, season, log)
+        check_story(prose, packet, packets, grudges, log)
         check_revival(prose, notes, packet, packets, log)
         check_headline(report.headline, packet, packets, log)
         if season == 1:
@@ -540,7 +610,7 @@ for seed in SEEDS:
 # A check that never ran has shown nothing.
 print(seen)
 for kind in ["packet", "collapse", "upset", "mishap", "grudge", "revenge", "revival", "uptake", "margin", "chart",
-             "death", *GOSSIP,
+             "death", *GOSSIP, *(f"story: {kind}" for kind in STORIES),
              "boast: stung", "boast: scorched", "fad: held", "fad: weathered", "fad: sagged", "fad: collapsed",
              "weather: clear", "weather: blazing", "weather: mist", "weather: squall", "weather: stings"]:
     assert seen[kind] >= (1 if kind in RARE else 10), kind

@@ -23,7 +23,7 @@ done <<'PINS'
 1902757176/6167975   --seed 9223372036854775807 --log
 3464369333/50665     --seed -9223372036854775808
 1329838857/8191304   --seed -9223372036854775808 --log
-515291917/990273     --seed 7 --seasons 300
+2680786553/990277    --seed 7 --seasons 300
 4188445480/151719328 --seed 7 --seasons 300 --log
 PINS
 exit $status
