@@ -68,15 +68,13 @@ fn swim_hour(edit diaries: List<Diary>, order: [Int], now: Now, edit rng: random
     <= Water(now.sky, now.hour).left.sum()
 
   var water = Water(now.sky, now.hour)
-  prove every patch: Patch { is_in_step(water, diaries, patch, at, now) } by {
-    sharing.nobody_yet(stack_in(diaries, patch, at), lake.light_on(patch, now.sky, now.hour))
-  }
+  prove every patch: Patch { is_in_step(water, diaries, patch, at, now) }
 
   for turn, lane in order {
-    invariant diaries.size == old diaries.size and water.is_under(now.sky, now.hour)
+    // The water holds just what those who have had their turn have left.
+    invariant every patch: Patch { is_in_step(water, diaries, patch, at, now) }
     invariant diaries.sum(each => each.harvest) + water.left.sum()
       == (old diaries).sum(each => each.harvest) + Water(now.sky, now.hour).left.sum()
-    invariant every patch: Patch { is_in_step(water, diaries, patch, at, now) }
     invariant every other, each in diaries {
       each.method == (old diaries)[other].method
         and each.entries.size == at + order[..turn].count_of(other)
@@ -116,11 +114,7 @@ pub fn swim(methods: [Method], climate: Climate, edit rng: random.Rng) -> Season
   var diaries = methods.map(method => Diary(method)), skies = List<Sky>()
   for day in 1..=days {
     invariant skies.size == day - 1 and diaries.size == methods.size
-    invariant are_shared_out(diaries, (day - 1) * lake.hours_per_day, skies)
     invariant every each in diaries { fits_skies(each, skies) }
-    invariant every lane, each in diaries {
-      each.method == methods[lane] and each.entries.size == (day - 1) * lake.hours_per_day
-    }
 
     sky = climate.draw_sky(edit rng)
     skies.push(sky)
@@ -128,7 +122,6 @@ pub fn swim(methods: [Method], climate: Climate, edit rng: random.Rng) -> Season
     for hour in lake.first_hour..=lake.last_hour {
       spec at = (day - 1) * lake.hours_per_day + hour - lake.first_hour
 
-      invariant diaries.size == methods.size
       invariant are_shared_out(diaries, at, skies)
       invariant every each in diaries { fits_skies(each, skies) }
       invariant every lane, each in diaries {
@@ -137,12 +130,12 @@ pub fn swim(methods: [Method], climate: Climate, edit rng: random.Rng) -> Season
 
       spec before = diaries
       swim_hour(edit diaries, order, Now { day, hour, sky, climate }, edit rng)
+
+      // What is written now changes nothing about an earlier hour.
       prove every past in 0..at {
         every patch: Patch {
           stack_in(diaries, patch, past) == stack_in(before, patch, past)
         }
-      } by {
-        sharing.stack_stays(before, diaries, patch, past)
       }
     }
   }

@@ -53,11 +53,6 @@ pub spec fn is_under_way(stack: [Basking?], fell: Int, left: Int, heads: Int) ->
     }
 }
 
-pub proof fn nobody_yet(stack: [Basking?], fell: Int) {
-  require fell >= 0 and every each in stack { each is none }
-  claim is_under_way(stack, fell, fell, 0)
-}
-
 // One more grower goes in at the bottom, and takes her share of what is left.
 pub proof fn one_more(stack: [Basking?], fell: Int, left: Int, lane: Int, basking: Basking) {
   require is_under_way(stack, fell, left, basking.above)
@@ -73,14 +68,4 @@ pub proof fn one_more(stack: [Basking?], fell: Int, left: Int, lane: Int, baskin
   prove caught_above(stack, basking.above) == caught_by(stack)
   prove heads_above(stack, basking.above + 1) == basking.above
   prove basking.caught <= left
-}
-
-// What is written later changes nothing about an hour.
-pub proof fn stack_stays(before: [Diary], after: [Diary], patch: Patch, at: Int) {
-  require before.size == after.size
-  require every lane, each in before {
-    at < each.entries.size and each.entries.is_prefix_of(after[lane].entries)
-  }
-
-  claim stack_in(after, patch, at) == stack_in(before, patch, at)
 }

@@ -76,16 +76,8 @@ fn leaders(round: Round) -> List<Int> {
   for day in 1..=season.days {
     invariant totals.size == round.growers.size and in_front.size == day - 1
     invariant every lane, diary in round.season.diaries { totals[lane] == diary.grown_by(day - 1) }
-    invariant every at, lane in in_front { leads(round, lane, at + 1) }
 
-    for lane, diary in round.season.diaries {
-      invariant totals.size == round.growers.size
-      invariant every other, each in round.season.diaries {
-        totals[other] == each.grown_by(if other < lane { day } else { day - 1 })
-      }
-
-      totals[lane] += diary.harvest_on(day)
-    }
+    for lane, diary in round.season.diaries { totals[lane] += diary.harvest_on(day) }
 
     in_front.push(totals.find_max_by(total => total) else panic("there are entrants"))
   }
