@@ -40,7 +40,15 @@ pub fn Round.runner_up(self) -> Int {
   all_lanes().first_where(lane => @season.place_of(lane) == 2) else panic("every place is taken")
 }
 
-pub fn Round.lane_of(self, name: Str) -> Int? { @growers.find_where(each => each.name == name) }
+pub fn Round.lane_of(self, name: Str) -> Int? {
+  claim if result is some(lane) {
+    0 <= lane < lanes and @growers[lane].name == name
+  } else {
+    every each in @growers { each.name != name }
+  }
+
+  @growers.find_where(each => each.name == name)
+}
 
 pub fn Round.lanes_using(self, method: habits.Method) -> List<Int> {
   claim every lane in result { 0 <= lane < lanes and @season.diaries[lane].method == method }
@@ -100,7 +108,9 @@ pub fn Contest.round_after(
 
   // Nobody is replaced before her time.
   claim every lane, each in last.growers {
-    if last.stays_on(lane) { result.growers[lane].name == each.name }
+    if each.last_season > last.number or lane == last.winner {
+      result.growers[lane].name == each.name
+    }
   }
 
   number = last.number + 1

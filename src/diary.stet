@@ -15,6 +15,8 @@ pub type Deed = asleep | mending | basked(Basking) | hurt(Mishap, Patch)
 pub data Entry { day: Int, hour: Hour, deed: Deed }
 
 pub fn Entry.caught(self) -> Light {
+  claim if @deed is :basked(basking) { result == basking.caught } else { result == 0 }
+
   if @deed is :basked(basking) { basking.caught } else { 0 }
 }
 

@@ -1,7 +1,7 @@
 // Swims one season, hour by hour. A grower is known here by her lane, which is her place in the
 // list of entrants.
 import random
-import ./diary { Diary, Now }
+import ./diary { Diary, Entry, Now }
 import ./habits { Method }
 import ./lake { Climate, Patch, Sky }
 import ./sharing { are_shared_out, is_shared_out, is_under_way, stack_in }
@@ -160,8 +160,16 @@ pub fn Season.place_of(self, lane: Int) -> Int {
   1 + earlier + @diaries[lane..].count(rival => rival.harvest > harvest)
 }
 
+spec fn caught_alone(entry: Entry, skies: [Sky]) -> Int {
+  :basked(basking) = entry.deed else return 0
+  sky = skies.get(entry.day - 1) else return 0
+  lake.light_on(basking.patch, sky, entry.hour) * basking.depth.share / 100
+}
+
 // What a grower would have caught in the same hours and the same water, with nobody above her.
 pub fn Season.unshaded_harvest(self, lane: Int) -> Int {
+  claim result == @diaries[lane].entries.sum(entry => caught_alone(entry, @skies))
+
   // Crowding never helps, and costs nothing to a grower who is always on top.
   claim @diaries[lane].harvest <= result
   claim if every entry in @diaries[lane].entries {
