@@ -7,10 +7,11 @@
 ## Rules that must always hold
 1. A packet's directions are the habits that its champion really swam by.
 2. A packet's yield is the light that its champion really caught, and nobody catches light that
-   didn't fall.
+   didn't fall on her patch.
 3. The packet goes to the grower with the largest yield.
 4. Crowding never helps: a grower below others catches no more than she would alone.
-5. Every grudge, upset and revival cites something that happened in the lake.
+5. Every grudge, upset and revival cites something that happened in the lake, and no upset or revival
+   goes untold.
 6. The same seed tells the same history.
 
 ## Other rules that a user would notice
