@@ -152,9 +152,24 @@ pub spec fn Diary.grown_by(self, day: Int) -> Int {
   @entries.sum(entry => if entry.day <= day { entry.caught() } else { 0 })
 }
 
+proof fn grown_up_to(own: Diary, day: Int) {
+  spec end = day * lake.hours_per_day
+  claim if 0 <= end <= own.entries.size {
+    own.grown_by(day) == own.entries[..end].sum(entry => Int(entry.caught()))
+  }
+
+  if 0 <= end <= own.entries.size {
+    prove every entry in own.entries[..end] { entry.day <= day }
+    prove every entry in own.entries[end..] { entry.day > day }
+  }
+}
+
 pub fn Diary.harvest_on(self, day: Int) -> Int {
   claim result == @grown_by(day) - @grown_by(day - 1)
 
+  // A day's entries lie together, after all earlier ones.
+  proof grown_up_to(self, day - 1)
+  proof grown_up_to(self, day)
   @entries[(day - 1) * lake.hours_per_day..day * lake.hours_per_day].sum(
     entry => Int(entry.caught())
   )
