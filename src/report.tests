@@ -1,0 +1,14 @@
+import random
+import ./history { History }
+
+// A season's report, told over until each of its wordings has had a turn, all on one line.
+fn tellings(seed: Int, season: Int) -> Text {
+  var history = History(seed), speaker = Voice(random.new(1)), text = ""
+  while history.round.number < season { history.advance() }
+  for _ in 0..6 { text.add(typed(history.round, history.news, edit speaker)) }
+  text.words().list().join(" ")
+}
+
+test "neither is blamed more when shade and the season cost the same" {
+  expect not tellings(28_187, 4).contains("fault more than")
+}
