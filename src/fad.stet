@@ -58,7 +58,14 @@ pub fn Fad.new(last: Round, round: Round) -> Fad {
 
 // Compares the followers' harvest with the promise, and blames shade only if it did the most harm.
 pub fn verdict(promised: Size, harvest: Size, unshaded: Size) -> Verdict {
+  spec lost_to_shade = unshaded - harvest
+  spec lost_otherwise = promised - unshaded
+  claim (result == :held) == (harvest * 100 >= promised * 90)
+
+  // Whatever is blamed really cost them something, and cost more than the other did.
   claim if result is :sagged | :collapsed { harvest < promised and harvest < unshaded }
+  claim if result is :sagged | :collapsed { lost_to_shade > lost_otherwise }
+  claim if result == :weathered { lost_otherwise > max(lost_to_shade, 0) }
 
   if harvest * 10 >= promised * 9 { return :held }
   if unshaded - harvest <= promised - unshaded { return :weathered }
