@@ -4,7 +4,7 @@ import ./event { Sighting }
 import ./lake
 import ./packet { Packet }
 
-pub type Verdict = held | weathered | sagged | collapsed
+pub type Verdict = held | weathered | split | sagged | collapsed
 
 pub data Fad {
   packet: Packet,
@@ -66,9 +66,11 @@ pub fn verdict(promised: Size, harvest: Size, unshaded: Size) -> Verdict {
   claim if result is :sagged | :collapsed { harvest < promised and harvest < unshaded }
   claim if result is :sagged | :collapsed { lost_to_shade > lost_otherwise }
   claim if result == :weathered { lost_otherwise > max(lost_to_shade, 0) }
+  claim if result == :split { lost_otherwise == lost_to_shade }
 
   if harvest * 10 >= promised * 9 { return :held }
-  if unshaded - harvest <= promised - unshaded { return :weathered }
+  if unshaded - harvest < promised - unshaded { return :weathered }
+  if unshaded - harvest == promised - unshaded { return :split }
   if harvest * 3 >= promised * 2 { :sagged } else { :collapsed }
 }
 
@@ -81,5 +83,6 @@ test verdict {
   1000, 700, 1000  => :sagged
   1000, 600, 1000  => :collapsed
   1000, 500, 600   => :weathered
+  1000, 500, 750   => :split
   0, 0, 0          => :held
 }

@@ -113,6 +113,10 @@ fn outcome(craze: Fad, edit notes: Footnotes, edit speaker: Voice) -> Text {
   figures = "Promised {promised} grains, its growers averaged {harvest}."
   verdict = craze.verdict()
   if verdict == :held { return "{figures} For once, the advice was sound." }
+  if verdict == :split {
+    return "{figures} The season and the crowd were equally to blame."
+  }
+
   if verdict == :weathered {
     return "{figures} It was the season's fault more than the crowd's."
   }

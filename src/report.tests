@@ -10,5 +10,6 @@ fn tellings(seed: Int, season: Int) -> Text {
 }
 
 test "neither is blamed more when shade and the season cost the same" {
-  expect not tellings(28_187, 4).contains("fault more than")
+  told = tellings(28_187, 4)
+  expect told.contains("equally to blame") and not told.contains("fault more than")
 }

@@ -10,8 +10,8 @@ import os
 import re
 import subprocess
 
-SEEDS = range(40)
-RARE = ["forgiven", "story: again", "story: persisted"]
+SEEDS = [*range(40), 28187]  # The last has a tie in the blame.
+RARE = ["forgiven", "story: again", "story: persisted", "fad: split"]
 PATCHES = ["West Roots", "West Shelf", "West Basin", "West Deep", "Sunken Tree",
            "East Deep", "East Basin", "East Shelf", "East Roots"]
 TRADITION = "Rise at eight. Chase the sun east, then west. Shun the anemones. Ride the surface."
@@ -221,7 +221,9 @@ def check_blame(prose, promised, diaries):
     alone = sum(map(unshaded, diaries)) // len(diaries)
     if mean >= promised * 9 / 10:
         verdict, words = "held", "For once, the advice was sound."
-    elif alone - mean <= promised - alone:
+    elif alone - mean == promised - alone:
+        verdict, words = "split", "The season and the crowd were equally to blame."
+    elif alone - mean < promised - alone:
         verdict, words = "weathered", "It was the season's fault more than the crowd's."
     else:
         verdict = "sagged" if mean >= promised * 2 / 3 else "collapsed"
@@ -612,5 +614,6 @@ print(seen)
 for kind in ["packet", "collapse", "upset", "mishap", "grudge", "revenge", "revival", "uptake", "margin", "chart",
              "death", *GOSSIP, *(f"story: {kind}" for kind in STORIES),
              "boast: stung", "boast: scorched", "fad: held", "fad: weathered", "fad: sagged", "fad: collapsed",
+             "fad: split",
              "weather: clear", "weather: blazing", "weather: mist", "weather: squall", "weather: stings"]:
     assert seen[kind] >= (1 if kind in RARE else 10), kind
