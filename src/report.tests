@@ -13,3 +13,9 @@ test "neither is blamed more when shade and the season cost the same" {
   told = tellings(28_187, 4)
   expect told.contains("equally to blame") and not told.contains("fault more than")
 }
+
+// The first has one follower, under twelve strangers. The second has three, under fourteen.
+test "a packet's followers aren't blamed for the shade of strangers" {
+  (seed, season) = each((1802, 6), (90, 14))
+  expect not tellings(seed, season).contains(each("put out the sun", "They stacked up", "TOO MUCH"))
+}
