@@ -215,6 +215,18 @@ def check_uptake(prose, packet, was_wet, log):
         seen["margin"] += 1
 
 
+def shaded_one_another(followers, growers):
+    """Whether most of those who lay above the followers in daylight were followers too."""
+    stacks = collections.defaultdict(list)
+    for row in itertools.chain(*growers.values()):
+        if row.deed == "basked" and row.hour >= 6:
+            stacks[row.day, row.hour, row.patch].append(row)
+    overhead = collections.Counter(upper.grower in followers for stack in stacks.values()
+                                   for lower in stack if lower.grower in followers
+                                   for upper in stack if upper.above < lower.above)
+    return overhead[True] > overhead[False]
+
+
 def check_blame(prose, promised, diaries):
     """Returns what became of the fad. The crowd is blamed only if shade cost more than all else did."""
     mean = sum(map(harvest, diaries)) // len(diaries)
@@ -266,6 +278,7 @@ def check_fad(report, packet, catalog, log):
     assert f" {packet.number} {packet.variety} {promised} {len(followers)} {mean} " in catalog, catalog
     check_authors_place(prose, packet.champion, growers)
     verdict = check_blame(prose, packet.harvest, [growers[name] for name in followers])
+    assert verdict != "collapsed" or shaded_one_another(set(followers), growers), prose
     assert ("O the fad" in prose) == (verdict == "collapsed"), prose
     if crush := re.search(r"\[(\d+)\]\. Promised", prose):
         row = check_sighting(notes[int(crush[1])], log)
