@@ -24,7 +24,8 @@
 - A sting or a scorching costs the rest of that day and all of the next.
 - A tie goes to whoever comes first in the register, which is the order of the log.
 - A packet sells better after a wide win, and badly after a wet season.
-- A report blames the crowd only if shade cost the followers more than all else did.
+- A report blames the crowd only if shade cost the followers more than all else did. It says
+  that a collapse was their own doing only if most of those above them swam by the same method.
 - An upset is the champion taking the lead for good on day 15 or later, from a rival who had held it
   for at least 5 days.
 - A grudge takes at least 24 hours in one rival's shade. Its holder follows that rival until she has

@@ -3,6 +3,7 @@ import ./contest { Round }
 import ./event { Sighting }
 import ./lake
 import ./packet { Packet }
+import ./season
 
 pub type Verdict = held | weathered | split | sagged | collapsed
 
@@ -19,9 +20,12 @@ pub data Fad {
   harvest: Int,
   unshaded: Int,
 
+  // Whether most of those who lay above them in daylight were their own kind.
+  shaded_one_another: Bool,
+
   author_place: Int,
 
-  // The hour of daylight in which one of them lay under the most rivals, if any of them had one.
+  // The hour of daylight in which one of them lay under the most rivals, if any of them basked.
   crush: Sighting?,
 }
 
@@ -40,6 +44,24 @@ fn worst_crush(round: Round, lanes: [Int]) -> Sighting? {
   worst
 }
 
+fn shaded_one_another(round: Round, lanes: [Int]) -> Bool {
+  var overhead = 0, fellows_overhead = 0
+  for at in 0..season.hours {
+    // They swim together, so of any two who are basking, one is above the other.
+    var fellows = 0
+    for lane in lanes {
+      entry = round.season.diaries[lane].entries[at]
+      if entry.hour >= lake.sunrise and entry.deed is :basked(basking) {
+        overhead += basking.above
+        fellows_overhead += fellows
+        fellows += 1
+      }
+    }
+  }
+
+  fellows_overhead * 2 > overhead
+}
+
 pub fn Fad.new(last: Round, round: Round) -> Fad {
   // The last champion stays and keeps her method, so it has at least one follower.
   lanes = round.lanes_using(last.packet.method)
@@ -51,6 +73,7 @@ pub fn Fad.new(last: Round, round: Round) -> Fad {
     followers: lanes.size,
     harvest: lanes.sum(lane => round.harvest(lane)) / lanes.size,
     unshaded: lanes.sum(lane => round.season.unshaded_harvest(lane)) / lanes.size,
+    shaded_one_another: shaded_one_another(round, lanes),
     author_place: round.season.place_of(last.winner),
     crush: worst_crush(round, lanes),
   }

@@ -125,6 +125,8 @@ fn outcome(craze: Fad, edit notes: Footnotes, edit speaker: Voice) -> Text {
   cited = notes.cite(crush.note())
   scene = if verdict == :sagged {
     speaker.pick("sagged", ["It got snug {cited}.", "There was some jostling {cited}."])
+  } else if not craze.shaded_one_another {
+    "Other methods wanted the same water {cited}."
   } else {
     speaker.pick("collapsed", [
       "They stacked up like saucers {cited}.",
@@ -336,6 +338,7 @@ fn headline(round: Round, news: News, edit speaker: Voice) -> Text {
   if craze.author_place == 1 { return "{round.packet.champion} again" }
   if news.upset is some(turn) { return "{turn.passing.leader} pipped" }
   if craze.verdict() != :collapsed { return "{round.packet.champion} takes the prize" }
+  if not craze.shaded_one_another { return "{variety} crowded out" }
   speaker.pick("headline", [
     "The {variety} craze",
     "Too much {variety}",

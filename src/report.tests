@@ -17,5 +17,7 @@ test "neither is blamed more when shade and the season cost the same" {
 // The first has one follower, under twelve strangers. The second has three, under fourteen.
 test "a packet's followers aren't blamed for the shade of strangers" {
   (seed, season) = each((1802, 6), (90, 14))
-  expect not tellings(seed, season).contains(each("put out the sun", "They stacked up", "TOO MUCH"))
+  told = tellings(seed, season)
+  expect told.contains("Other methods wanted the same water")
+  expect not told.contains(each("put out the sun", "They stacked up", "TOO MUCH"))
 }

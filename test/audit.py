@@ -11,7 +11,7 @@ import re
 import subprocess
 
 SEEDS = [*range(40), 28187]  # The last has a tie in the blame.
-RARE = ["forgiven", "story: again", "story: persisted", "fad: split"]
+RARE = ["forgiven", "story: again", "story: persisted", "fad: split", "fad: crowded out"]
 PATCHES = ["West Roots", "West Shelf", "West Basin", "West Deep", "Sunken Tree",
            "East Deep", "East Basin", "East Shelf", "East Roots"]
 TRADITION = "Rise at eight. Chase the sun east, then west. Shun the anemones. Ride the surface."
@@ -278,7 +278,11 @@ def check_fad(report, packet, catalog, log):
     assert f" {packet.number} {packet.variety} {promised} {len(followers)} {mean} " in catalog, catalog
     check_authors_place(prose, packet.champion, growers)
     verdict = check_blame(prose, packet.harvest, [growers[name] for name in followers])
-    assert verdict != "collapsed" or shaded_one_another(set(followers), growers), prose
+    is_crowded_out = verdict == "collapsed" and not shaded_one_another(set(followers), growers)
+    assert ("Other methods wanted the same water" in prose) == is_crowded_out, prose
+    if packet.variety in report.headline:
+        assert verdict == "collapsed" and report.headline.endswith(" CROWDED OUT") == is_crowded_out, report
+    seen["fad: crowded out"] += is_crowded_out
     assert ("O the fad" in prose) == (verdict == "collapsed"), prose
     if crush := re.search(r"\[(\d+)\]\. Promised", prose):
         row = check_sighting(notes[int(crush[1])], log)
@@ -627,6 +631,6 @@ print(seen)
 for kind in ["packet", "collapse", "upset", "mishap", "grudge", "revenge", "revival", "uptake", "margin", "chart",
              "death", *GOSSIP, *(f"story: {kind}" for kind in STORIES),
              "boast: stung", "boast: scorched", "fad: held", "fad: weathered", "fad: sagged", "fad: collapsed",
-             "fad: split",
+             "fad: split", "fad: crowded out",
              "weather: clear", "weather: blazing", "weather: mist", "weather: squall", "weather: stings"]:
     assert seen[kind] >= (1 if kind in RARE else 10), kind

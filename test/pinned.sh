@@ -17,13 +17,13 @@ done <<'PINS'
 3754576618/4306990   --seed 0 --log
 640115200/30258      --seed 11
 3710367896/4762057   --seed 11 --log
-1516942416/48170     --seed -1
+2675680675/48162     --seed -1
 2496175095/8247016   --seed -1 --log
 910624199/36858      --seed 9223372036854775807
 1902757176/6167975   --seed 9223372036854775807 --log
-3464369333/50665     --seed -9223372036854775808
+1554118854/50672     --seed -9223372036854775808
 1329838857/8191304   --seed -9223372036854775808 --log
-2680786553/990277    --seed 7 --seasons 300
+230480741/990253     --seed 7 --seasons 300
 4188445480/151719328 --seed 7 --seasons 300 --log
 PINS
 exit $status
