@@ -21,3 +21,17 @@ test "a packet's followers aren't blamed for the shade of strangers" {
   expect told.contains("Other methods wanted the same water")
   expect not told.contains(each("put out the sun", "They stacked up", "TOO MUCH"))
 }
+
+fn can_say(seed: Int, season: Int, words: Str) -> Bool { tellings(seed, season).contains(words) }
+
+test can_say {
+  11, 7, "CRAZE"            => false  // Its sales are told as slow.
+  22, 1, "bumper season"    => false  // Nobody was stung.
+  23, 7, "its growers"      => false  // It had one.
+  14, 7, "like the rest"    => false  // She was the only buyer.
+  6, 7, "all her customers" => false  // She had one.
+  635, 11, "finally paid"   => false  // She had won before.
+  102, 4, "was over"        => false  // It's the method of the newest packet.
+  3390, 9, "unfashionable"  => false  // So is this.
+  0, 4, "doing whatever"    => false  // She shares a habit with it.
+}
