@@ -23,7 +23,8 @@
   the same depth are stacked in an order that's drawn each day.
 - A sting or a scorching costs the rest of that day and all of the next.
 - A tie goes to whoever comes first in the register, which is the order of the log.
-- A packet sells better after a wide win, and badly after a wet season.
+- A packet sells better after a wide win, and badly after a wet season. It's called a craze only if its
+  method gained growers, and has more than 8.
 - A report blames the crowd only if shade cost the followers more than all else did. It says
   that a collapse was their own doing only if most of those above them swam by the same method.
 - An upset is the champion taking the lead for good on day 15 or later, from a rival who had held it

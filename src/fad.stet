@@ -5,6 +5,9 @@ import ./lake
 import ./packet { Packet }
 import ./season
 
+// A method with no more followers than this is no craze.
+const few_followers = 8
+
 pub type Verdict = held | weathered | split | sagged | collapsed
 
 pub data Fad {
@@ -78,6 +81,8 @@ pub fn Fad.new(last: Round, round: Round) -> Fad {
     crush: worst_crush(round, lanes),
   }
 }
+
+pub fn Fad.has_caught_on(self) -> Bool { @followers > max(@followers_before, few_followers) }
 
 // Compares the followers' harvest with the promise, and blames shade only if it did the most harm.
 pub fn verdict(promised: Size, harvest: Size, unshaded: Size) -> Verdict {

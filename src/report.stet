@@ -51,7 +51,8 @@ fn ordinal(number: Int) -> Text {
 fn weather(round: Round, edit speaker: Voice) -> Text {
   climate = round.season.climate
   days = round.season.skies.count(sky => sky == climate.usual).with_noun("day")
-  stings = round.season.diaries.sum(each => each.count_of(:stung)).with_noun("sting")
+  sting_count = round.season.diaries.sum(each => each.count_of(:stung))
+  stings = sting_count.with_noun("sting")
   speaker.pick(climate.name, match climate {
     :fair => [
       "Fair weather, clear on {days}.",
@@ -61,6 +62,7 @@ fn weather(round: Round, edit speaker: Voice) -> Text {
     :hot => ["A furnace of a season: {days} of blazing sun.", "Heat. The sun blazed for {days}."]
     :misty => ["Morning mist on {days}.", "Mist sat on the lake until noon on {days}."]
     :wet => ["Afternoon squalls on {days}.", "A wet season. It poured after lunch on {days}."]
+    :hungry if sting_count == 0 => ["The anemones were hungry, and stayed so: {stings}."]
     :hungry => [
       "The anemones were hungry: {stings}.",
       "A bumper season for anemones, with {stings}.",
@@ -81,7 +83,7 @@ fn uptake(craze: Fad, edit speaker: Voice) -> Text {
     return "Last season's rain pulped most of the {variety} packets, and the method had {now}."
   }
 
-  if craze.followers <= max(before, 8) {
+  if not craze.has_caught_on() {
     margin = craze.margin.with_noun("grain")
     return speaker.pick("few takers", [
       "{variety} had won by {margin}, and the lake was unmoved. It had {now}.",
@@ -110,7 +112,13 @@ fn uptake(craze: Fad, edit speaker: Voice) -> Text {
 fn outcome(craze: Fad, edit notes: Footnotes, edit speaker: Voice) -> Text {
   promised = craze.packet.harvest.with_commas()
   harvest = craze.harvest.with_commas()
-  figures = "Promised {promised} grains, its growers averaged {harvest}."
+  (grew, they) = if craze.followers == 1 {
+    ("its one grower got", "she")
+  } else {
+    ("its growers averaged", "they")
+  }
+
+  figures = "Promised {promised} grains, {grew} {harvest}."
   verdict = craze.verdict()
   if verdict == :held { return "{figures} For once, the advice was sound." }
   if verdict == :split {
@@ -138,7 +146,7 @@ fn outcome(craze: Fad, edit notes: Footnotes, edit speaker: Voice) -> Text {
     ])
   }
 
-  "{scene} {figures} Unshaded, they would have had {craze.unshaded.with_commas()}."
+  "{scene} {figures} Unshaded, {they} would have had {craze.unshaded.with_commas()}."
 }
 
 fn authors_fate(craze: Fad, edit speaker: Voice) -> Text {
@@ -173,14 +181,14 @@ fn champions_story(round: Round, news: News, edit speaker: Voice) -> Text {
   when = if champion.since == round.number { "this season" } else { "in season {champion.since}" }
   match champion.origin {
     :raised => speaker.pick("raised", [
-      "{name} has never changed a habit in her life, and it has finally paid.",
+      "{name} has never changed a habit in her life, and this season it paid.",
       "The prize went to {name}, who still swims as her mother did.",
     ])
     :bought(variety) if champion.since == round.number =>
-      "{name} bought {variety} like the rest, and made it work."
+      "{name} bought {variety} in good faith, and made it work."
     :bought(variety) => speaker.pick("bought", [
       "{name} took up {variety} {when}, and was too idle to give it up.",
-      "Nobody had told {name} that {variety} was over.",
+      "Nobody had told {name} that there had been packets since {variety}.",
       "{name} was still growing {variety}, to the embarrassment of her friends.",
     ])
     :tinkered(from) => {
@@ -200,8 +208,8 @@ fn champions_story(round: Round, news: News, edit speaker: Voice) -> Text {
     :persisted(quarry) => "{name} only stuck to her method to annoy {quarry}, and it came up roses."
     :defied(variety) => speaker.pick("defied", [
       "{name} read the {variety} packet {when}, and did otherwise on principle.",
-      "{name} has been doing whatever {variety} doesn't, and calls it a philosophy.",
-      "Over in the unfashionable water was {name}, still making a point about {variety}.",
+      "{name} has been contradicting {variety}, and calls it a philosophy.",
+      "Then there was {name}, still making a point about {variety}.",
     ])
   }
 }
@@ -293,7 +301,7 @@ fn new_grudge(
     ]
     :betrayed => [
       "{holder} will not forget {enemy}, who bought her packet and then sat on her for {hours} hours {cited}.",
-      "Of all her customers, {holder} blames {enemy}: {hours} hours, right overhead {cited}.",
+      "{holder} blames {enemy}, a paying customer: {hours} hours, right overhead {cited}.",
       "{holder} has sworn vengeance on {enemy}, a reader whose underside she studied for {hours} hours {cited}.",
       "{enemy} says that {hours} hours on top of {holder} {cited} was a tribute. {familiar(holder)} has made a note.",
     ]
@@ -339,6 +347,7 @@ fn headline(round: Round, news: News, edit speaker: Voice) -> Text {
   if news.upset is some(turn) { return "{turn.passing.leader} pipped" }
   if craze.verdict() != :collapsed { return "{round.packet.champion} takes the prize" }
   if not craze.shaded_one_another { return "{variety} crowded out" }
+  if not craze.has_caught_on() { return "{variety} goes dark" }
   speaker.pick("headline", [
     "The {variety} craze",
     "Too much {variety}",

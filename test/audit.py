@@ -268,8 +268,8 @@ def check_chart(text, crush, followers, champion, growers):
 
 
 def check_fad(report, packet, catalog, log):
-    prose, notes = report.prose, report.notes
-    growers = log[packet.number + 1]
+    prose = report.prose.replace("its one grower got", "its growers averaged").replace("Unshaded, she", "Unshaded, they")
+    notes, growers = report.notes, log[packet.number + 1]
     followers = followers_of(packet.directions, growers)
     assert int(re.search(r"(\d+) growers?\b", prose)[1]) == len(followers), prose
     promised, mean = re.search(r"Promised ([\d,]+) grains, its growers averaged ([\d,]+)", prose).groups()
@@ -382,7 +382,7 @@ GOSSIP = {
     "robbed": ["{holder} spent {hours} hours in the champion's shade {cited}",
                "{holder} maintains that {enemy} won by lying on her for {hours} hours {cited}"],
     "betrayed": ["{holder} will not forget {enemy}, who bought her packet and then sat on her for {hours} hours {cited}",
-                 "Of all her customers, {holder} blames {enemy}: {hours} hours, right overhead {cited}",
+                 "{holder} blames {enemy}, a paying customer: {hours} hours, right overhead {cited}",
                  "{holder} has sworn vengeance on {enemy}, a reader whose underside she studied for {hours} hours {cited}",
                  "{enemy} says that {hours} hours on top of {holder} {cited}"],
     "avenged": ["{holder} considers the revenge excessive {cited}", "{holder} has kept her own count {cited}"],
@@ -512,8 +512,9 @@ def check_revival(prose, notes, packet, packets, log):
 STORIES = {
     "again": ["{name} changed nothing and won again"],
     "raised": ["{name} has never changed a habit", "{name}, who still swims as her mother did"],
-    "bought": ["{name} bought {source} like the rest", "{name} took up {source} {when}, and was too idle",
-               "Nobody had told {name} that {source} was over", "{name} was still growing {source}, to the"],
+    "bought": ["{name} bought {source} in good faith", "{name} took up {source} {when}, and was too idle",
+               "Nobody had told {name} that there had been packets since {source}.",
+               "{name} was still growing {source}, to the"],
     "tinkered": ['{name} changed one habit {when}, and was laughed at for it: "{source}"',
                  '{name}, who {when} had an idea: "{source}"',
                  '{name} can\'t leave a method alone. Her amendment {when}: "{source}"',
@@ -521,7 +522,7 @@ STORIES = {
     "rummaged": ["{name} found an old {source} packet in the mangrove roots {when},",
                  "{name} says that her method came in a dream. She was seen {when} with a muddy packet of {source}."],
     "defied": ["{name} read the {source} packet {when}, and did otherwise",
-               "{name} has been doing whatever {source} doesn't", "{name}, still making a point about {source}."],
+               "{name} has been contradicting {source},", "{name}, still making a point about {source}."],
     "pursued": ["{name} only took up her method to annoy {source},"],
     "persisted": ["{name} only stuck to her method to annoy {source},"],
 }
@@ -573,7 +574,7 @@ def check_story(prose, packet, packets, grudges, log):
             if wording.format(name=name, when=when, source=source).upper() in prose.upper()]
     assert len(told) == 1, (stories, when, prose)
     kind, wording = told[0]
-    assert kind != "bought" or ("like the rest" in wording) == (since == packet.number), prose
+    assert kind != "bought" or ("in good faith" in wording) == (since == packet.number), prose
     seen[f"story: {kind}"] += 1
 
 

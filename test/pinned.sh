@@ -13,17 +13,17 @@ while read -r pinned options; do
     status=1
   fi
 done <<'PINS'
-2401198465/27719     --seed 0
+3212498793/27686     --seed 0
 3754576618/4306990   --seed 0 --log
-640115200/30258      --seed 11
+285885082/30255      --seed 11
 3710367896/4762057   --seed 11 --log
-2675680675/48162     --seed -1
+3047017874/48124     --seed -1
 2496175095/8247016   --seed -1 --log
-910624199/36858      --seed 9223372036854775807
+27384656/36844       --seed 9223372036854775807
 1902757176/6167975   --seed 9223372036854775807 --log
-1554118854/50672     --seed -9223372036854775808
+2768999266/50674     --seed -9223372036854775808
 1329838857/8191304   --seed -9223372036854775808 --log
-230480741/990253     --seed 7 --seasons 300
+1713641914/990058    --seed 7 --seasons 300
 4188445480/151719328 --seed 7 --seasons 300 --log
 PINS
 exit $status

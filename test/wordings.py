@@ -53,8 +53,9 @@ PROSE = [
           "A mild season, with N day(s) of clear sun.", "A furnace of a season: N day(s) of blazing sun.",
           "Heat. The sun blazed for N day(s).", "Morning mist on N day(s).",
           "Mist sat on the lake until noon on N day(s).", "Afternoon squalls on N day(s).",
-          "A wet season. It poured after lunch on N day(s).", "The anemones were hungry: N sting(s)."),
-    *when(lambda season, stings: stings != "0", "A bumper season for anemones, with N sting(s)."),
+          "A wet season. It poured after lunch on N day(s).", "The anemones were hungry, and stayed so: 0 stings."),
+    *when(lambda season, stings: stings != "0",
+          "The anemones were hungry: N sting(s).", "A bumper season for anemones, with N sting(s)."),
 
     # The fad
     *when(always,
@@ -72,6 +73,8 @@ PROSE = [
           "NAME was all the rage: N growers swore by it, up from N.",
           "The NAME packet went from tentacle to tentacle, until N growers had the secret to themselves.",
           "No fewer than N growers decided, quite independently, on NAME."),
+    *when(lambda season, *_: season.followers == 1,
+          "Promised N grains, its one grower got N.", "Unshaded, she would have had N."),
     *when(lambda season, *_: season.followers > 1,
           "Promised N grains, its growers averaged N.", "Unshaded, they would have had N.",
           "They stacked up like saucers CITE.", "From below, it looked like an eclipse CITE.",
@@ -88,22 +91,20 @@ PROSE = [
     # The champion
     *when(lambda season, name: name == season.last.champion,
           "NAME changed nothing and won again, which is thought to be in poor taste."),
-    *when(lambda season, name: name not in season.past_champions,
-          "NAME has never changed a habit in her life, and it has finally paid."),
-    *when(lambda season, *_: season.followers > 2, "NAME bought NAME like the rest, and made it work."),
-    *when(lambda season, *_: season.habits != season.last.habits,
-          "Nobody had told NAME that NAME was over.",
-          "Over in the unfashionable water was NAME, still making a point about NAME."),
+    *when(lambda season, name, variety: variety.upper() != season.last.variety,
+          "Nobody had told NAME that there had been packets since NAME."),
     *when(lambda season, name, variety: departures(season, variety) == 0,
+          "NAME bought NAME in good faith, and made it work.",
           "NAME took up NAME WHEN, and was too idle to give it up.",
           "NAME was still growing NAME, to the embarrassment of her friends.",
           "NAME found an old NAME packet in the mangrove roots WHEN, and scraped off the label.",
           "NAME says that her method came in a dream. She was seen WHEN with a muddy packet of NAME."),
     *when(lambda season, name, variety: departures(season, variety) >= 3,
-          "NAME read the NAME packet WHEN, and did otherwise on principle."),
-    *when(lambda season, name, variety: departures(season, variety) == 4,
-          "NAME has been doing whatever NAME doesn't, and calls it a philosophy."),
+          "NAME read the NAME packet WHEN, and did otherwise on principle.",
+          "NAME has been contradicting NAME, and calls it a philosophy.",
+          "Then there was NAME, still making a point about NAME."),
     *when(always,
+          "NAME has never changed a habit in her life, and this season it paid.",
           "The prize went to NAME, who still swims as her mother did.",
           "NAME changed one habit WHEN, and was laughed at for it: HABIT",
           "Meanwhile there was NAME, who WHEN had an idea: HABIT",
@@ -131,14 +132,13 @@ PROSE = [
           "It is, word for word, NAME, with which she herself won season N."),
 
     # Grudges
-    *when(lambda season, *_: season.followers > 2,
-          "Of all her customers, NAME blames NAME: N hours, right overhead CITE."),
     *when(lambda season, holder, enemy, returned, owed: returned != "0",
           "NAME keeps happening to be above NAME CITE: so far, N hour(s) of shade for N."),
     *when(always,
           "NAME spent N hours in the champion's shade CITE, and did not applaud.",
           "NAME maintains that NAME won by lying on her for N hours CITE. They are not speaking.",
           "NAME will not forget NAME, who bought her packet and then sat on her for N hours CITE.",
+          "NAME blames NAME, a paying customer: N hours, right overhead CITE.",
           "NAME has sworn vengeance on NAME, a reader whose underside she studied for N hours CITE.",
           "NAME says that N hours on top of NAME CITE was a tribute. GIVEN has made a note.",
           "NAME considers the revenge excessive CITE, and it is now a feud.",
@@ -158,7 +158,7 @@ def read_seasons(seed):
     """Yields each season. `school` is how many swam as its champion did, and `followers` as the last one had."""
     command = [os.environ["PROGRAM"], "--seed", str(seed)]
     chronicle = subprocess.run(command, check=True, capture_output=True, text=True).stdout
-    last, packets, past_champions = None, {}, set()
+    last, packets = None, {}
     for text in re.split(r"^SEASON \d+: ", chronicle.split("THE BACK CATALOG")[0], flags=re.M)[1:]:
         # Charts, footnotes and packets are indented.
         headline, _, *lines = re.findall(r"^\S.*", text, re.M)
@@ -170,10 +170,9 @@ def read_seasons(seed):
         last = types.SimpleNamespace(
             headline=headline, prose=prose, champion=champion, habits=set(directions.split(". ")), last=last,
             school=1 + int(others[1] if others else 0), followers=int(re.search(r"(\d+) growers?\b", prose)[1]),
-            packets=packets, past_champions=past_champions)
+            variety=variety, packets=packets)
         yield last
         packets[variety] = last.habits
-        past_champions.add(champion)
 
 
 used, false = set(), collections.defaultdict(list)
