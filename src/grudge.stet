@@ -61,7 +61,23 @@ pub spec fn Development.is_true_of(self, rounds: [Round]) -> Bool {
   rounds.last() is some(round) and @grudge.is_true_of(rounds) and is_turn_of(@turn, @grudge, round)
 }
 
-pub type Ledger { open: List<Grudge> = [] }
+// The grudges that a season's news leaves open.
+pub spec fn left_open(news: [Development]) -> [Grudge] {
+  news.filter(each => each.turn is :born | :nursed).map(each => each.grudge)
+}
+
+// Whether the news tells of every grudge that was open, and then of at most one new one.
+pub spec fn follows_up(news: [Development], open: [Grudge]) -> Bool {
+  open.size <= news.size <= open.size + 1 and every at, each in news {
+    if at < open.size {
+      each.grudge.cause == open[at].cause and each.turn != :born
+    } else {
+      each.turn == :born
+    }
+  }
+}
+
+pub type Ledger { pub readonly open: List<Grudge> = [] }
   claim @open.size <= 2
   claim every grudge in @open { grudge.hours_repaid < grudge.cause.hours }
 
@@ -128,16 +144,8 @@ pub fn Ledger.review(
   claim @is_true_of(rounds) and every each in result { each.is_true_of(rounds) }
 
   // Every grudge that was open is heard of again, and stays open just if it was nursed.
-  claim old @open.size <= result.size <= old @open.size + 1
-  claim every at, each in result {
-    if at < old @open.size {
-      each.grudge.cause == (old @open)[at].cause and each.turn != :born
-    } else {
-      each.turn == :born
-    }
-  }
-
-  claim @open == result.filter(each => each.turn is :born | :nursed).map(each => each.grudge)
+  claim follows_up(result, old @open)
+  claim @open == left_open(result)
 
   var news = List<Development>(), grievances = List<Grudge>()
   if event.shading(round, round.winner, round.runner_up()) is some(cause) {
@@ -152,7 +160,7 @@ pub fn Ledger.review(
         and each.is_true_of(rounds)
     }
 
-    invariant @open == news.filter(each => each.turn is :born | :nursed).map(each => each.grudge)
+    invariant @open == left_open(news)
     invariant every each in @open {
       each.is_true_of(rounds) and each.hours_repaid < each.cause.hours
     }

@@ -28,6 +28,7 @@ pub type History {
   claim archive.is_true_of(@news.revival, @archive.rounds)
   claim @ledger.is_true_of(@archive.rounds)
   claim every each in @news.grudges { each.is_true_of(@archive.rounds) }
+  claim @ledger.open == grudge.left_open(@news.grudges)
 
 // A history of one season.
 pub fn History.new(seed: Int) -> History {
@@ -39,6 +40,9 @@ pub fn History.new(seed: Int) -> History {
 
 pub fn History.advance(edit self) {
   claim @archive.rounds == old @archive.rounds + [@round]
+
+  // No grudge drops out of the news before it has ended.
+  claim grudge.follows_up(@news.grudges, grudge.left_open(old @news.grudges))
 
   next = @contest.round_after(@round, @ledger.pursuits(), @archive.forgotten(@round.number))
   grudges = @ledger.review(@round, next, @archive.rounds)
