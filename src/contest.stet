@@ -64,6 +64,12 @@ pub fn Round.stays_on(self, lane: Int) -> Bool {
   @growers[lane].last_season > @number or lane == @winner
 }
 
+// Whether the last champion is still in her lane, and swims by her own packet.
+pub spec fn Round.is_defense_of(self, last: Round) -> Bool {
+  champion = @growers[last.winner]
+  champion.name == last.packet.champion and champion.method == last.packet.method
+}
+
 // A grower who means to take another's light.
 pub data Pursuit { pursuer: Text, quarry: Text }
 
@@ -104,7 +110,9 @@ pub fn Contest.round_after(
   pursuits: [Pursuit],
   forgotten: [Packet],
 ) -> Round {
+  proved require every pursuit in pursuits { pursuit.pursuer != last.packet.champion }
   claim result.number == last.number + 1
+  claim result.is_defense_of(last)
 
   // Nobody is replaced before her time.
   claim every lane, each in last.growers {

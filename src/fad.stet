@@ -67,6 +67,8 @@ fn shaded_one_another(round: Round, lanes: [Int]) -> Bool {
 
 pub fn Fad.new(last: Round, round: Round) -> Fad {
   // The last champion stays and keeps her method, so it has at least one follower.
+  proved require round.is_defense_of(last)
+
   lanes = round.lanes_using(last.packet.method)
   Fad {
     packet: last.packet,

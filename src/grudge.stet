@@ -46,8 +46,10 @@ spec fn is_turn_of(turn: Turn, grudge: Grudge, round: Round) -> Bool {
   match turn {
     :born => grudge.cause.season == round.number
       and (grudge.motive != :robbed or enemy == round.packet.champion)
-    :nursed =>
-      not is_even and round.lane_of(holder) is not none and round.lane_of(enemy) is not none
+    :nursed => not is_even
+      and holder != round.packet.champion
+      and round.lane_of(holder) is not none
+      and round.lane_of(enemy) is not none
     :repaid(revenge) =>
       is_even and revenge.happened_in(round) and revenge.over == holder and revenge.under == enemy
     :forgiven => not is_even and holder == round.packet.champion
@@ -103,7 +105,7 @@ fn Grudge.advance(edit self, round: Round) -> Turn {
     if @hours_repaid >= @cause.hours { return :repaid(revenge) }
   }
 
-  if holder == round.winner { :forgiven } else { :nursed }
+  if @cause.under == round.packet.champion { :forgiven } else { :nursed }
 }
 
 // The deposed champion's grievance against whichever buyer of her packet shaded her most.
@@ -146,6 +148,7 @@ pub fn Ledger.review(
   // Every grudge that was open is heard of again, and stays open just if it was nursed.
   claim follows_up(result, old @open)
   claim @open == left_open(result)
+  claim every grudge in @open { grudge.cause.under != round.packet.champion }
 
   var news = List<Development>(), grievances = List<Grudge>()
   if event.shading(round, round.winner, round.runner_up()) is some(cause) {

@@ -30,6 +30,9 @@ pub type History {
   claim every each in @news.grudges { each.is_true_of(@archive.rounds) }
   claim @ledger.open == grudge.left_open(@news.grudges)
 
+  // A champion holds no grudge, which would take her off her own method.
+  claim every each in @ledger.open { each.cause.under != @round.packet.champion }
+
 // A history of one season.
 pub fn History.new(seed: Int) -> History {
   var contest = Contest(seed), archive = Archive()
@@ -40,6 +43,7 @@ pub fn History.new(seed: Int) -> History {
 
 pub fn History.advance(edit self) {
   claim @archive.rounds == old @archive.rounds + [@round]
+  claim @round.is_defense_of(old @round)
 
   // No grudge drops out of the news before it has ended.
   claim grudge.follows_up(@news.grudges, grudge.left_open(old @news.grudges))
