@@ -63,6 +63,25 @@ pub spec fn Development.is_true_of(self, rounds: [Round]) -> Bool {
   rounds.last() is some(round) and @grudge.is_true_of(rounds) and is_turn_of(@turn, @grudge, round)
 }
 
+// Whether last season's champion lay in this shade, below someone who bought and swam by her
+// packet.
+spec fn is_betrayal(cause: Shading, last: Round, round: Round) -> Bool {
+  any buyer, each in round.growers {
+    each.origin == :bought(last.packet.variety)
+      and each.method == last.packet.method
+      and cause.is_of(round, buyer, last.winner)
+  }
+}
+
+// Whether a new grudge's motive is true of its cause. `news` is of the season that it was born in.
+spec fn Grudge.has_true_motive(self, last: Round, round: Round, news: [Development]) -> Bool {
+  match @motive {
+    :robbed => @cause.over == round.packet.champion
+    :betrayed => is_betrayal(@cause, last, round)
+    :avenged => any each in news { each.turn is :repaid(revenge) and revenge == @cause }
+  }
+}
+
 // The grudges that a season's news leaves open.
 pub spec fn left_open(news: [Development]) -> [Grudge] {
   news.filter(each => each.turn is :born | :nursed).map(each => each.grudge)
@@ -110,10 +129,12 @@ fn Grudge.advance(edit self, round: Round) -> Turn {
 
 // The deposed champion's grievance against whichever buyer of her packet shaded her most.
 fn betrayal(last: Round, round: Round) -> Shading? {
-  // The one in the shade was last season's champion, and the other swam by her packet.
-  claim if result is some(cause) {
-    any buyer, each in round.season.diaries {
-      each.method == last.packet.method and cause.is_of(round, buyer, last.winner)
+  claim if result is some(cause) { is_betrayal(cause, last, round) }
+
+  // No buyer's shade is overlooked.
+  claim every buyer, each in round.growers {
+    if each.origin == :bought(last.packet.variety) and each.method == last.packet.method {
+      event.hours_shaded(round, buyer, last.winner) <= (result?.hours else 0)
     }
   }
 
@@ -149,6 +170,9 @@ pub fn Ledger.review(
   claim follows_up(result, old @open)
   claim @open == left_open(result)
   claim every grudge in @open { grudge.cause.under != round.packet.champion }
+  claim every each in result {
+    if each.turn == :born { each.grudge.has_true_motive(last, round, result) }
+  }
 
   var news = List<Development>(), grievances = List<Grudge>()
   if event.shading(round, round.winner, round.runner_up()) is some(cause) {
@@ -171,6 +195,8 @@ pub fn Ledger.review(
     invariant every each in grievances {
       each.hours_repaid == 0 and each.cause.happened_in(round) and is_turn_of(:born, each, round)
     }
+
+    invariant every each in grievances { each.has_true_motive(last, round, news) }
 
     var grudge = copy past
     turn = grudge.advance(round)

@@ -1,3 +1,4 @@
+import ./event
 import ./habits
 
 test "a grudge's holder swims over her enemy's route until it ends, and it ends once" (seed: Int) {
@@ -28,6 +29,34 @@ test "a grudge's holder swims over her enemy's route until it ends, and it ends 
     }
 
     open = still_open
+  }
+}
+
+// The log doesn't show who bought a packet, so test/audit.py can't check this.
+test "a betrayal goes untold only if there's no room for its grudge" (seed: Int) {
+  var history = History(seed)
+  for _ in 0..5 {
+    last = copy history.round
+    history.advance()
+    (round, news) = (history.round, history.news.grudges)
+    var worst = last.winner, most_hours = 0
+    for lane, each in round.growers {
+      hours = event.shading(round, lane, last.winner)?.hours else 0
+      if each.origin == :bought(last.packet.variety) and hours > most_hours {
+        worst = lane
+        most_hours = hours
+      }
+    }
+
+    nursed = news.filter(each => each.turn == :nursed).map(each => copy each.grudge.cause)
+    are_free = [worst, last.winner].all(lane => {
+      name = round.growers[lane].name
+      round.stays_on(lane) and nursed.all(cause => cause.over != name and cause.under != name)
+    })
+
+    if most_hours >= 24 and are_free and nursed.size < 2 and round.winner != last.winner {
+      expect news.any(each => each.turn == :born)
+    }
   }
 }
 
