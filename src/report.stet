@@ -163,8 +163,8 @@ fn authors_fate(craze: Fad, edit speaker: Voice) -> Text {
 }
 
 fn crowd_chart(round: Round, craze: Fad) -> Text? {
-  crush = try craze.crush
   if craze.verdict() != :collapsed { return none }
+  crush = craze.crush else panic("shade only costs a grower who basks")
   when = "Day {crush.entry.day}, {event.clock(crush.entry.hour)}."
   key = "    {when}  O the fad   @ this season's champion   . others"
   "{chart.draw(round, crush.at, craze.packet.method)}{key}\n"
