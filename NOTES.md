@@ -3,6 +3,17 @@
 ## Open questions
 - The spec follows the contest "until some forgotten method returns", but gives no length. We read
   that as the ending: unless the user asks for a number of seasons, the chronicle closes on a revival.
+- Should a packet name a shadow that its champion never saw? The eastern one is gone by 9 am and the
+  western one comes at 3 pm, so "Rise before dawn. Hug the western shadow" means keeping to that
+  shore, as does "Lie in until ten. Hug the eastern shadow". About half of all chronicles have such a
+  packet. It could say "shore" instead.
+- Should season 1 be able to start a grudge? Today it can't, though in about half of all seeds its
+  champion shades the runner-up for long enough. Allowing it would change those seeds' histories.
+- Should an upset cite a mishap from which the leader has just recovered? Today it cites one only if
+  she's laid up on the day that she's passed. In season 11 of seed 48 she is "simply outgrown" on her
+  first day back.
+- Should the log name its seed, and show who bought a packet? Today it has only the swimming, so
+  `--log` without `--seed` can't be matched to a chronicle, and a reader can't look up a purchase.
 
 ## Rules that must always hold
 1. A packet's directions are the habits that its champion really swam by.
@@ -18,15 +29,17 @@
 - There are always 36 growers, and a season is 28 days. A hatchling replaces each grower who dies,
   after 6 to 12 seasons, but a champion always stays to defend her title with the same method.
 - A method has four habits: when to rise, which route to take, whether to brave the anemones, and how
-  deep to swim. It's kept for a whole season.
+  deep to swim. It's kept for a whole season. Everyone starts from the traditional one, and may change
+  it before her first season.
 - A grower catches 12% of the light that reaches her at the surface, or 11% a fathom down. Growers at
   the same depth are stacked in an order that's drawn each day.
 - A sting or a scorching costs the rest of that day and all of the next.
 - A tie goes to whoever comes first in the register, which is the order of the log.
 - A packet sells better after a wide win, and badly after a wet season. It's called a craze only if its
   method gained growers, and has more than 8.
-- A report blames the crowd only if shade cost the followers more than all else did. It says
-  that a collapse was their own doing only if most of those above them swam by the same method.
+- Advice is called sound if its followers average 90% of the promised yield.
+- A report blames the crowd alone only if shade cost the followers more than all else did. It
+  says that a collapse was their own doing only if most of those above them swam by the same method.
 - An upset is the champion taking the lead for good on day 15 or later, from a rival who had held it
   for at least 5 days.
 - A grudge takes at least 24 hours in one rival's shade. Its holder follows that rival until she has
