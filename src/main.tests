@@ -33,6 +33,16 @@ test "a history without a seed names the seed that tells it again" with scenario
   })
 }
 
+test "a late riser hugs the eastern shore, and an early one the western" with scenarios {
+  with_tool(() => {
+    expect printed("--seed 11 --seasons 3").contains("Lie in until ten. Hug the eastern shore.")
+    expect printed("--seed 122 --seasons 3").contains("Rise before dawn. Hug the western shore.")
+
+    // A report quotes the changed habit as the packet has it.
+    expect printed("--seed 158 --seasons 3").contains("\"Hug the eastern shore.\" She had the")
+  })
+}
+
 test "the log has a heading, and a row for each waking hour" with scenarios {
   with_tool(() => {
     log = printed("--seed -1 --seasons 1 --log")
