@@ -83,8 +83,14 @@ def habits(rows):
     (depth,) = {row.depth for row in basking}
     rising = {5: "Rise before dawn.", 8: "Rise at eight.", 10: "Lie in until ten."}
     sides = "WWWMMMEEE"
+
+    def landmark(shore):
+        is_seen = any(light_on(shore, "clear", hour) < light_on("Sunken Tree", "clear", hour)
+                      for hour in {row.hour for row in rows})
+        return "shadow" if is_seen else "shore"
+
     route = {"EW": "Chase the sun east, then west.", "WE": "Turn your back on the sun.",
-             "EE": "Hug the eastern shadow.", "WW": "Hug the western shadow.",
+             "EE": f"Hug the eastern {landmark('East Roots')}.", "WW": f"Hug the western {landmark('West Roots')}.",
              "MM": "Hold the middle of the lake."}
     is_bold = any(row.patch in ("West Roots", "Sunken Tree", "East Roots") for row in rows)
     return " ".join([
@@ -529,7 +535,9 @@ STORIES = {
 
 
 def departures(directions, other):
-    return [habit for habit in re.findall(r"\S[^.]*\.", directions) if habit not in other]
+    """A shore and its shadow are one route."""
+    return [habit for habit in re.findall(r"\S[^.]*\.", directions)
+            if habit.replace("shore", "shadow") not in other.replace("shore", "shadow")]
 
 
 def true_stories(packet, since, packets, grudges, log):

@@ -14,7 +14,7 @@ import types
 SEEDS = [*range(1000), 28187]  # The last has a tie in the blame.
 BLANKS = {"NAME": r"([A-Z][a-z']+ [A-Z][a-z]+(?: No\. \d+)?)", "GIVEN": r"[A-Z][a-z]+", "N": r"(\d+(?:,\d{3})*)",
           "NTH": r"\d+(?:st|nd|rd|th)", "CITE": r"\[\d+\]", "WHEN": r"(?:this season|in season \d+)",
-          "HABIT": r'"[^".]*\."'}
+          "HABIT": r'"([^".]*)\."'}
 
 
 def pattern_of(wording, flags):
@@ -37,7 +37,10 @@ def caught_on(season, *_):
 
 
 def departures(season, variety):
-    return len(season.habits - season.packets[variety.upper()])
+    """A shore and its shadow are one route."""
+    own, other = ({habit.replace("shore", "shadow") for habit in habits}
+                  for habits in (season.habits, season.packets[variety.upper()]))
+    return len(own - other)
 
 
 HEADLINES = [
@@ -103,13 +106,14 @@ PROSE = [
           "NAME read the NAME packet WHEN, and did otherwise on principle.",
           "NAME has been contradicting NAME, and calls it a philosophy.",
           "Then there was NAME, still making a point about NAME."),
-    *when(always,
-          "NAME has never changed a habit in her life, and this season it paid.",
-          "The prize went to NAME, who still swims as her mother did.",
+    *when(lambda season, name, habit: habit in season.habits,
           "NAME changed one habit WHEN, and was laughed at for it: HABIT",
           "Meanwhile there was NAME, who WHEN had an idea: HABIT",
           "NAME can't leave a method alone. Her amendment WHEN: HABIT",
-          "The prize went to NAME, for a whim that took her WHEN: HABIT",
+          "The prize went to NAME, for a whim that took her WHEN: HABIT"),
+    *when(always,
+          "NAME has never changed a habit in her life, and this season it paid.",
+          "The prize went to NAME, who still swims as her mother did.",
           "NAME only took up her method to annoy NAME, and it came up roses.",
           "NAME only stuck to her method to annoy NAME, and it came up roses.",
           "Nobody else swam that way.", "She had the method to herself.", "She was a school of one.",
