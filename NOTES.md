@@ -3,10 +3,6 @@
 ## Open questions
 - The spec follows the contest "until some forgotten method returns", but gives no length. We read
   that as the ending: unless the user asks for a number of seasons, the chronicle closes on a revival.
-- Should a packet name a shadow that its champion never saw? The eastern one is gone by 9 am and the
-  western one comes at 3 pm, so "Rise before dawn. Hug the western shadow" means keeping to that
-  shore, as does "Lie in until ten. Hug the eastern shadow". About half of all chronicles have such a
-  packet. It could say "shore" instead.
 - Should season 1 be able to start a grudge? Today it can't, though in about half of all seeds its
   champion shades the runner-up for long enough. Allowing it would change those seeds' histories.
 - Should an upset cite a mishap from which the leader has just recovered? Today it cites one only if
@@ -16,7 +12,8 @@
   `--log` without `--seed` can't be matched to a chronicle, and a reader can't look up a purchase.
 
 ## Rules that must always hold
-1. A packet's directions are the habits that its champion really swam by.
+1. A packet's directions are the habits that its champion really swam by, and name no shadow that fell
+   only while she slept.
 2. A packet's yield is the light that its champion really caught, and nobody catches light that
    didn't fall on her patch.
 3. The packet goes to the grower with the largest yield.
@@ -31,6 +28,9 @@
 - A method has four habits: when to rise, which route to take, whether to brave the anemones, and how
   deep to swim. It's kept for a whole season. Everyone starts from the traditional one, and may change
   it before her first season.
+- Directions name a shadow only if it falls in one of the method's waking hours. So a late riser hugs
+  the eastern "shore", and an early one the western. It's the same route by either name. A report
+  quotes a changed habit in the packet's words, and quotes no habit that she kept.
 - A grower catches 12% of the light that reaches her at the surface, or 11% a fathom down. Growers at
   the same depth are stacked in an order that's drawn each day.
 - A sting or a scorching costs the rest of that day and all of the next.

@@ -9,12 +9,17 @@ pub table Rising | direction: Str      | wakes: Int | sleeps: Int {
   late           | "Lie in until ten." | 10         | 18
 }
 
-pub table Route | direction: Str {
-  sunward       | "Chase the sun east, then west."
-  backward      | "Turn your back on the sun."
-  eastern       | "Hug the eastern shadow."
-  western       | "Hug the western shadow."
-  middle        | "Hold the middle of the lake."
+pub type Route = sunward | backward | eastern | western | middle
+
+// A grower who sleeps through a ridge's shadow knows that side of the lake only as a shore.
+table Route.direction(self, rising: Rising) -> Str {
+  :sunward  | _      => "Chase the sun east, then west."
+  :backward | _      => "Turn your back on the sun."
+  :eastern  | :late  => "Hug the eastern shore."
+  :eastern  | _      => "Hug the eastern shadow."
+  :western  | :early => "Hug the western shore."
+  :western  | _      => "Hug the western shadow."
+  :middle   | _      => "Hold the middle of the lake."
 }
 
 pub table Nerve | direction: Str {
@@ -36,7 +41,7 @@ pub data Method { rising: Rising, route: Route, nerve: Nerve, depth: Depth }
 pub const tradition = Method { rising: :steady, route: :sunward, nerve: :wary, depth: :surface }
 
 pub fn Method.directions(self) -> Text {
-  "{@rising.direction} {@route.direction} {@nerve.direction} {@depth.direction}"
+  "{@rising.direction} {@route.direction(@rising)} {@nerve.direction} {@depth.direction}"
 }
 
 pub fn Method.is_awake(self, hour: Hour) -> Bool { @rising.wakes <= hour < @rising.sleeps }
@@ -85,11 +90,12 @@ pub fn all_methods() -> List<Method> {
   methods
 }
 
-// The directions of this method that `other` doesn't have.
+// This method's directions for the habits that `other` doesn't share. A route is the same habit
+// however it's worded.
 pub fn Method.departures_from(self, other: Method) -> List<Text> {
   var directions = List<Text>()
   if @rising != other.rising { directions.push(@rising.direction) }
-  if @route != other.route { directions.push(@route.direction) }
+  if @route != other.route { directions.push(@route.direction(@rising)) }
   if @nerve != other.nerve { directions.push(@nerve.direction) }
   if @depth != other.depth { directions.push(@depth.direction) }
   directions

@@ -13,17 +13,17 @@ while read -r pinned options; do
     status=1
   fi
 done <<'PINS'
-3212498793/27686     --seed 0
+1806372641/27686     --seed 0
 3754576618/4306990   --seed 0 --log
-285885082/30255      --seed 11
+2294599440/30255     --seed 11
 3710367896/4762057   --seed 11 --log
-3047017874/48124     --seed -1
+2606496570/48124     --seed -1
 2496175095/8247016   --seed -1 --log
-27384656/36844       --seed 9223372036854775807
+3002708966/36844     --seed 9223372036854775807
 1902757176/6167975   --seed 9223372036854775807 --log
-2768999266/50674     --seed -9223372036854775808
+2333155464/50674     --seed -9223372036854775808
 1329838857/8191304   --seed -9223372036854775808 --log
-1713641914/990058    --seed 7 --seasons 300
+1584989740/990046    --seed 7 --seasons 300
 4188445480/151719328 --seed 7 --seasons 300 --log
 PINS
 exit $status
