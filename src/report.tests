@@ -22,6 +22,14 @@ test "a packet's followers aren't blamed for the shade of strangers" {
   expect not told.contains(each("put out the sun", "They stacked up", "TOO MUCH"))
 }
 
+// Josephine leads from day 9, is scorched on day 14, and is back in the water when she's passed.
+test "a leader who lost a day and a half isn't simply outgrown" {
+  told = tellings(103, 2)
+  expect told.contains("Then the sun cooked her [1], and on day 16 she was passed [2].")
+  expect told.contains("[1] Season 2, day 14, noon, West Deep: Josephine Limpet is scorched.")
+  expect not told.contains("simply outgrown")
+}
+
 fn can_say(seed: Int, season: Int, words: Str) -> Bool { tellings(seed, season).contains(words) }
 
 test can_say {
