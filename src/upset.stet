@@ -36,23 +36,26 @@ spec fn is_upset(round: Round, rival: Int, day: Int, days: Int) -> Bool {
     and every later in day..=28 { leads(round, round.winner, later) }
 }
 
-// Whether a mishap in this hour would have had its victim laid up on `day`.
-spec fn lays_up(entry: Entry, day: Int) -> Bool {
-  entry.deed is :hurt(_, _) and entry.day <= day <= entry.day + 1
+// Whether this is a sting or a scorching on either of these days, or between them.
+spec fn is_mishap_in(entry: Entry, first_day: Int, last_day: Int) -> Bool {
+  entry.deed is :hurt(_, _) and first_day <= entry.day <= last_day
 }
 
 // Whether this is an upset of the rival in this lane, with the whole of her time in front, and her
-// mishap if she had one.
+// latest mishap from taking that lead to being passed, if she had one.
 spec fn Upset.is_of(self, round: Round, rival: Int) -> Bool {
   day = @passing.day
   began = day - @days_in_front
+  entries = round.season.diaries[rival].entries
   is_upset(round, rival, day, @days_in_front)
     and (began == 1 or not leads(round, rival, began - 1))
     and @passing.is_of(round, round.winner, rival)
     and if @mishap is some(sighting) {
-      sighting.is_of(round, rival) and lays_up(sighting.entry, day)
+      sighting.is_of(round, rival)
+        and is_mishap_in(sighting.entry, began, day)
+        and every at, entry in entries { at <= sighting.at or not is_mishap_in(entry, began, day) }
     } else {
-      every entry in round.season.diaries[rival].entries { not lays_up(entry, day) }
+      every entry in entries { not is_mishap_in(entry, began, day) }
     }
 }
 
@@ -98,6 +101,20 @@ fn toppled(in_front: [Int], winner: Int) -> Reign? {
 
 pub fn find(round: Round) -> Upset? {
   claim is_true_of(result, round)
+
+  // A leader who is simply outgrown basked in every waking hour, from her second day in front until
+  // she was passed. On her first, she may still have been mending from the day before.
+  claim if result is some(upset) and upset.mishap is none {
+    every lane, each in round.season.diaries {
+      if leads(round, lane, upset.passing.day - 1) {
+        every entry in each.entries {
+          if 0 <= upset.passing.day - entry.day < upset.days_in_front {
+            entry.deed is :asleep | :basked(_)
+          }
+        }
+      }
+    }
+  }
 
   in_front = leaders(round)
   prove every each in round.season.diaries { each.grown_by(season.days) == each.harvest }

@@ -11,7 +11,7 @@ import re
 import subprocess
 
 SEEDS = [*range(40), 28187]  # The last has a tie in the blame.
-RARE = ["forgiven", "story: again", "story: persisted", "fad: split", "fad: crowded out"]
+RARE = ["forgiven", "story: again", "story: persisted", "fad: split", "fad: crowded out", "mishap: mended"]
 PATCHES = ["West Roots", "West Shelf", "West Basin", "West Deep", "Sunken Tree",
            "East Deep", "East Basin", "East Shelf", "East Roots"]
 TRADITION = "Rise at eight. Chase the sun east, then west. Shun the anemones. Ride the surface."
@@ -347,13 +347,17 @@ def check_upset(prose, notes, packet, log):
     assert notes[cited].replace(",", "") == (
         f"Season {packet.number} day {day}: {packet.champion} catches {caught(packet.champion, day, day)} "
         f"glints to {leader}'s {caught(leader, day, day)} and takes the lead."), notes
-    if blow := re.search(r"Then (an anemone|the sun) [a-z ]+ \[(\d+)\]", prose):
+    mishaps = [row for row in growers[leader] if row.deed in ("stung", "scorched") and day - int(reign) <= row.day <= day]
+    assert ("simply outgrown" in prose) == (not mishaps), prose
+    if mishaps:
+        blow = re.search(r"Then (an anemone|the sun) [a-z ]+ \[(\d+)\]", prose)
         row = check_sighting(notes[int(blow[2])], log)
-        assert (row.season, row.grower) == (packet.number, leader) and day - row.day in (0, 1), prose
+        assert row == mishaps[-1], prose
         assert row.deed == ("stung" if blow[1] == "an anemone" else "scorched"), prose
         seen["mishap"] += 1
+        seen["mishap: mended"] += row.day < day - 1
     else:
-        assert not any(row.deed in ("stung", "scorched") and day - row.day in (0, 1) for row in growers[leader]), prose
+        assert "she was passed" not in prose, prose
     seen["upset"] += 1
 
 
@@ -640,6 +644,6 @@ print(seen)
 for kind in ["packet", "collapse", "upset", "mishap", "grudge", "revenge", "revival", "uptake", "margin", "chart",
              "death", *GOSSIP, *(f"story: {kind}" for kind in STORIES),
              "boast: stung", "boast: scorched", "fad: held", "fad: weathered", "fad: sagged", "fad: collapsed",
-             "fad: split", "fad: crowded out",
+             "fad: split", "fad: crowded out", "mishap: mended",
              "weather: clear", "weather: blazing", "weather: mist", "weather: squall", "weather: stings"]:
     assert seen[kind] >= (1 if kind in RARE else 10), kind
