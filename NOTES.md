@@ -5,9 +5,6 @@
   that as the ending: unless the user asks for a number of seasons, the chronicle closes on a revival.
 - Should season 1 be able to start a grudge? Today it can't, though in about half of all seeds its
   champion shades the runner-up for long enough. Allowing it would change those seeds' histories.
-- Should an upset cite a mishap from which the leader has just recovered? Today it cites one only if
-  she's laid up on the day that she's passed. In season 11 of seed 48 she is "simply outgrown" on her
-  first day back.
 - Should the log name its seed, and show who bought a packet? Today it has only the swimming, so
   `--log` without `--seed` can't be matched to a chronicle, and a reader can't look up a purchase.
 
@@ -20,7 +17,9 @@
 4. Crowding never helps: a grower below others catches no more than she would alone.
 5. Every grudge, upset and revival cites something that happened in the lake, and no upset or revival
    goes untold.
-6. The same seed tells the same history.
+6. An upset cites a mishap if and only if the leader had one between taking that lead and being
+   passed, and it cites the latest.
+7. The same seed tells the same history.
 
 ## Other rules that a user would notice
 - There are always 36 growers, and a season is 28 days. A hatchling replaces each grower who dies,
@@ -41,7 +40,8 @@
 - A report blames the crowd alone only if shade cost the followers more than all else did. It
   says that a collapse was their own doing only if most of those above them swam by the same method.
 - An upset is the champion taking the lead for good on day 15 or later, from a rival who had held it
-  for at least 5 days.
+  for at least 5 days. Her stings and scorchings count from the first day of that spell in front
+  through the day that she was passed, both included. With none, she is "simply outgrown".
 - A grudge takes at least 24 hours in one rival's shade. Its holder follows that rival until she has
   returned as many hours, wins the contest, or one of them dies. At most two are open at once.
 - A champion is said to have taken up her method for a grudge only if it changed how she swam. If the

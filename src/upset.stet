@@ -10,7 +10,7 @@ pub data Upset {
   passing: Passing,
   days_in_front: Int,
 
-  // The mishap that had the leader laid up on the day that she was passed, if she was.
+  // The leader's latest mishap, from the first of those days through the day that she was passed.
   mishap: Sighting?,
 }
 
@@ -125,8 +125,8 @@ pub fn find(round: Round) -> Upset? {
 
   reign = try toppled(in_front, round.winner)
   day = reign.last_day + 1
-  hurt_at = round.season.diaries[reign.lane].entries.find_where(
-    entry => entry.deed is :hurt(_, _) and day - 1 <= entry.day <= day
+  hurt_at = round.season.diaries[reign.lane].entries.find_last_where(
+    entry => entry.deed is :hurt(_, _) and day - reign.days <= entry.day <= day
   )
 
   Upset {

@@ -21,9 +21,9 @@ done <<'PINS'
 2496175095/8247016   --seed -1 --log
 3002708966/36844     --seed 9223372036854775807
 1902757176/6167975   --seed 9223372036854775807 --log
-2333155464/50674     --seed -9223372036854775808
+837705822/50768      --seed -9223372036854775808
 1329838857/8191304   --seed -9223372036854775808 --log
-1584989740/990046    --seed 7 --seasons 300
+3935304512/990152    --seed 7 --seasons 300
 4188445480/151719328 --seed 7 --seasons 300 --log
 PINS
 exit $status
