@@ -53,6 +53,13 @@ test "the log has a heading, and a row for each waking hour" with scenarios {
   })
 }
 
+test "a log without a seed is refused" with scenarios {
+  with_tool(() => {
+    refusal = run_command("--log --seasons 1")
+    expect refusal.exit_code == 2 and refusal.stdout == "" and refusal.stderr.contains("--seed")
+  })
+}
+
 test "mistakes are refused" with scenarios {
   with_tool(() => {
     refusal = run_command(each("--seasons 0", "--seasons -3", "--seed jelly", "extra"))
