@@ -14,6 +14,11 @@ Options is cli.Cli {
   seed as "--seed N", seasons as "--seasons N", out as "-o --out FILE"
 }
 
+// A log doesn't name its seed, so it's only ever written for the one that the user gave.
+claim before chronicle.write_log(seed, _, _) {
+  any cli.read<Options>(_, _, _, _, _) returned options { options.seed == seed }
+}
+
 fn main() -> u8 {
   options = cli.read<Options>("growers") catch e { return cli.report(e) }
   seed = options.seed else Random.below(1_000_000)

@@ -1,5 +1,5 @@
 // These tests run the real main on a simulated machine.
-import server/scenarios { CommandResult, read_file, run_command }
+import server/scenarios { CommandResult, read_file, run_command, write_file }
 
 fn with_tool(scene: fn()) { scenarios.run(main, autostart: false, scene) }
 
@@ -57,6 +57,16 @@ test "a log without a seed is refused" with scenarios {
   with_tool(() => {
     refusal = run_command("--log --seasons 1")
     expect refusal.exit_code == 2 and refusal.stdout == "" and refusal.stderr.contains("--seed")
+  })
+}
+
+test "a refused command makes no file, and changes none" with scenarios {
+  with_tool(() => {
+    write_file("kept.txt", "an old log")
+    mistake = each("--log", "--seasons 1 --log", "--seed 7 --seasons 0")
+    refusal = run_command("{mistake} {each("--out kept.txt", "-o new.txt")}")
+    expect refusal.exit_code == 2 and refusal.stdout == ""
+    expect read_file("kept.txt") == "an old log" and read_file("new.txt") is none
   })
 }
 
