@@ -5,8 +5,6 @@
   that as the ending: unless the user asks for a number of seasons, the chronicle closes on a revival.
 - Should season 1 be able to start a grudge? Today it can't, though in about half of all seeds its
   champion shades the runner-up for long enough. Allowing it would change those seeds' histories.
-- Should the log name its seed, and show who bought a packet? Today it has only the swimming, so
-  `--log` without `--seed` can't be matched to a chronicle, and a reader can't look up a purchase.
 
 ## Rules that must always hold
 1. A packet's directions are the habits that its champion really swam by, and name no shadow that fell
@@ -49,4 +47,5 @@
 - A revival is a win by the exact method of an earlier packet, which nobody swam by for at least two
   seasons running since that packet.
 - Without `--seasons`, the chronicle ends at the first revival in season 6 or later.
+- The log has only the swimming. It shows neither its seed nor who bought a packet.
 - A longer history begins with the shorter one of the same seed.

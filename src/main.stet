@@ -6,9 +6,11 @@ import ./chronicle
 data Options {
   seed: Int?,                   // which history to tell (default: a new one)
   seasons: chronicle.Seasons?,  // how many seasons to tell (default: until a revival)
-  log: Bool,                    // write the lake's hourly log in place of the chronicle
+  log: Bool,                    // write the hourly log in place of the chronicle (needs --seed)
   out: cli.File?,               // save to this file in place of printing
 }
+  where not log or seed is not none,
+    "--log needs --seed, with the number in your chronicle's masthead"
 
 Options is cli.Cli {
   seed as "--seed N", seasons as "--seasons N", out as "-o --out FILE"

@@ -57,6 +57,7 @@ test "a log without a seed is refused" with scenarios {
   with_tool(() => {
     refusal = run_command("--log --seasons 1")
     expect refusal.exit_code == 2 and refusal.stdout == "" and refusal.stderr.contains("--seed")
+    expect printed("--help").contains("needs --seed")
   })
 }
 
