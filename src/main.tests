@@ -43,6 +43,13 @@ test "a late riser hugs the eastern shore, and an early one the western" with sc
   })
 }
 
+test "a chart's key leaves out the marks that it doesn't show" with scenarios {
+  with_tool(() => {
+    expect printed("--seed 11 --seasons 3").contains("    Day 25, 8 am.  O the fad   . others\n")
+    expect printed("--seed 100 --seasons 3").contains("    Day 7, 6 am.  O the fad\n")
+  })
+}
+
 test "the log has a heading, and a row for each waking hour" with scenarios {
   with_tool(() => {
     log = printed("--seed -1 --seasons 1 --log")
