@@ -262,7 +262,7 @@ def check_authors_place(prose, author, growers):
 
 def check_chart(text, crush, followers, champion, growers):
     """The chart is of the hour of the crush, and has each patch's growers from the top down."""
-    lines, day, clock = re.search(r"^  W ~+ E\n((?:.*\n)*?) +Day (\d+), (.*?)\.  O the fad", text, re.M).groups()
+    lines, day, clock = re.search(r"^  W ~+ E\n((?:.*\n)*?) +Day (\d+), (.*?)\.  ", text, re.M).groups()
     assert (int(day), hour_of(clock)) == (crush.day, crush.hour), text
     drawn = ["".join(line[5 + 7 * at:12 + 7 * at].strip() for line in lines.splitlines()) for at in range(9)]
     basking = sorted((row for rows in growers.values() for row in rows
@@ -289,7 +289,7 @@ def check_fad(report, packet, catalog, log):
     if packet.variety in report.headline:
         assert verdict == "collapsed" and report.headline.endswith(" CROWDED OUT") == is_crowded_out, report
     seen["fad: crowded out"] += is_crowded_out
-    assert ("O the fad" in prose) == (verdict == "collapsed"), prose
+    assert ("W ~~~" in prose) == (verdict == "collapsed"), prose
     if crush := re.search(r"\[(\d+)\]\. Promised", prose):
         row = check_sighting(notes[int(crush[1])], log)
         assert row.season == packet.number + 1 and row.grower in followers and row.above > 0, prose

@@ -158,6 +158,9 @@ PROSE = [
 ]
 
 
+KEY = ["O the fad", "@ this season's champion", ". others"]
+
+
 def read_seasons(seed):
     """Yields each season. `school` is how many swam as its champion did, and `followers` as the last one had."""
     command = [os.environ["PROGRAM"], "--seed", str(seed)]
@@ -170,11 +173,12 @@ def read_seasons(seed):
         packet = " ".join(" ".join(re.findall(r"^ {5}\S  (.{55})  \S$", text, re.M)).split())
         variety, champion, directions = re.search(
             rf"-= (.*) =- as grown by {BLANKS['NAME']} .*DIRECTIONS: (.*)\. YIELD", packet).groups()
+        chart = re.search(r"^  W ~+ E\n((?:.*\n)*?)    Day \d+, [^.]*\.  (.*)", text, re.M)
         others = re.search(r"(\d+) others? swam that way", prose.replace("Just one", "1"))
         last = types.SimpleNamespace(
             headline=headline, prose=prose, champion=champion, habits=set(directions.split(". ")), last=last,
             school=1 + int(others[1] if others else 0), followers=int(re.search(r"(\d+) growers?\b", prose)[1]),
-            variety=variety, packets=packets)
+            variety=variety, packets=packets, chart=chart)
         yield last
         packets[variety] = last.habits
 
@@ -196,11 +200,24 @@ def check(text, wordings, season, where):
         at = found.end()
 
 
+def check_key(chart, where):
+    """A chart's key names every mark on it, and no other."""
+    rows, key = chart.groups()
+    entries = [entry for entry in KEY if entry[0] in rows]
+    used.add(key)
+    if key != "   ".join(entries) or len(entries) != len(set("".join(rows.split()))):
+        false[key].append(where)
+
+
 for seed in SEEDS:
     for number, season in enumerate(read_seasons(seed), 1):
         check(season.headline, HEADLINES, season, f"seed {seed}, season {number}")
         check(season.prose, PROSE, season, f"seed {seed}, season {number}")
+        if season.chart:
+            check_key(season.chart, f"seed {seed}, season {number}")
 
 faults = [f"false {len(places)} times, as in {places[0]}: {wording}" for wording, places in false.items()]
 faults += [f"never used: {wording}" for wording, _, _ in HEADLINES + PROSE if wording not in used]
+faults += [f"never used: {key}" for key in ["   ".join(KEY), "   ".join(KEY[:2]), "   ".join(KEY[::2]), KEY[0]]
+           if key not in used]
 sys.exit("\n".join(faults) or 0)
