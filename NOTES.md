@@ -17,7 +17,8 @@
    goes untold.
 6. An upset cites a mishap if and only if the leader had one between taking that lead and being
    passed, and it cites the latest.
-7. The same seed tells the same history.
+7. A chart's key names every mark on it, and no other.
+8. The same seed tells the same history.
 
 ## Other rules that a user would notice
 - There are always 36 growers, and a season is 28 days. A hatchling replaces each grower who dies,

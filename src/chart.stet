@@ -6,20 +6,27 @@ import ./lake { Patch }
 const per_row = 5
 const cell = per_row + 2
 
+// In the order of the key.
+table Mark | symbol: Char | meaning: Str {
+  follower | 'O'          | "the fad"
+  champion | '@'          | "this season's champion"
+  other    | '.'          | "others"
+}
+
 // The marks of the growers in a patch, from the top down.
 fn stack(round: Round, at: Int, patch: Patch, fashion: Method) -> Text {
   var marks = List<(Int, Char)>()
   for lane, diary in round.season.diaries {
     :basked(basking) = diary.entries[at].deed else continue
-    mark: Char = if lane == round.winner {
-      '@'
+    mark: Mark = if lane == round.winner {
+      :champion
     } else if diary.method == fashion {
-      'O'
+      :follower
     } else {
-      '.'
+      :other
     }
 
-    if basking.patch == patch { marks.push((basking.above, mark)) }
+    if basking.patch == patch { marks.push((basking.above, mark.symbol)) }
   }
 
   var text = ""
@@ -43,4 +50,10 @@ pub fn draw(round: Round, at: Int, fashion: Method) -> Text {
   }
 
   text
+}
+
+// Names the marks that a drawn chart shows.
+pub fn key(drawn: Str) -> Text {
+  shown = Mark.all.filter(mark => drawn.chars.has(mark.symbol))
+  shown.map(mark => "{mark.symbol} {mark.meaning}").join("   ")
 }

@@ -14,3 +14,11 @@ test "at eight on the first morning, the traditional crowd is on the East Shelf"
   rows = draw(contest.first_round(), 3, habits.tradition)
   expect rows.lines()[2].find('O') is some(column) and (column - 5) / 7 == Int(Patch.east_shelf)
 }
+
+test key {
+  ".@O  OO" => "O the fad   @ this season's champion   . others"
+  "OOO  ."  => "O the fad   . others"
+  "@OO"     => "O the fad   @ this season's champion"
+  "..@"     => "@ this season's champion   . others"
+  "OOO"     => "O the fad"
+}

@@ -166,8 +166,8 @@ fn crowd_chart(round: Round, craze: Fad) -> Text? {
   if craze.verdict() != :collapsed { return none }
   crush = craze.crush else panic("shade only costs a grower who basks")
   when = "Day {crush.entry.day}, {event.clock(crush.entry.hour)}."
-  key = "    {when}  O the fad   @ this season's champion   . others"
-  "{chart.draw(round, crush.at, craze.packet.method)}{key}\n"
+  drawn = chart.draw(round, crush.at, craze.packet.method)
+  "{drawn}    {when}  {chart.key(drawn)}\n"
 }
 
 // How the champion came by her method.

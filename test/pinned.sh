@@ -15,15 +15,15 @@ while read -r pinned options; do
 done <<'PINS'
 1806372641/27686     --seed 0
 3754576618/4306990   --seed 0 --log
-2294599440/30255     --seed 11
+2457035977/30228     --seed 11
 3710367896/4762057   --seed 11 --log
-2606496570/48124     --seed -1
+76215863/48097       --seed -1
 2496175095/8247016   --seed -1 --log
-3002708966/36844     --seed 9223372036854775807
+1895904592/36817     --seed 9223372036854775807
 1902757176/6167975   --seed 9223372036854775807 --log
-837705822/50768      --seed -9223372036854775808
+3553987145/50741     --seed -9223372036854775808
 1329838857/8191304   --seed -9223372036854775808 --log
-3935304512/990152    --seed 7 --seasons 300
+926275538/989007     --seed 7 --seasons 300
 4188445480/151719328 --seed 7 --seasons 300 --log
 PINS
 exit $status
