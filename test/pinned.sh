@@ -25,5 +25,12 @@ done <<'PINS'
 1329838857/8191304   --seed -9223372036854775808 --log
 926275538/989007     --seed 7 --seasons 300
 4188445480/151719328 --seed 7 --seasons 300 --log
+4076940772/8599      --seed 11 --seasons 3
+442739138/8204       --seed 158 --seasons 3
+1943247938/7623      --seed 122 --seasons 3
+4285683110/5431      --seed 103 --seasons 2
+882135463/3043       --seed 124 --seasons 1
+143421741/2961       --seed 129 --seasons 1
+3743043104/8418      --seed 100 --seasons 3
 PINS
 exit $status
