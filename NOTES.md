@@ -1,11 +1,5 @@
 # Notes
 
-## Open questions
-- The spec follows the contest "until some forgotten method returns", but gives no length. We read
-  that as the ending: unless the user asks for a number of seasons, the chronicle closes on a revival.
-- Should season 1 be able to start a grudge? Today it can't, though in about half of all seeds its
-  champion shades the runner-up for long enough. Allowing it would change those seeds' histories.
-
 ## Rules that must always hold
 1. A packet's directions are the habits that its champion really swam by, and name no shadow that fell
    only while she slept.
@@ -18,7 +12,7 @@
 6. An upset cites a mishap if and only if the leader had one between taking that lead and being
    passed, and it cites the latest.
 7. A chart's key names every mark on it, and no other.
-8. The same seed tells the same history.
+8. The same seed tells the same history, from one build to the next. People keep their seeds.
 
 ## Other rules that a user would notice
 - There are always 36 growers, and a season is 28 days. A hatchling replaces each grower who dies,
@@ -43,6 +37,7 @@
   through the day that she was passed, both included. With none, she is "simply outgrown".
 - A grudge takes at least 24 hours in one rival's shade. Its holder follows that rival until she has
   returned as many hours, wins the contest, or one of them dies. At most two are open at once.
+  Season 1 starts none.
 - A champion is said to have taken up her method for a grudge only if it changed how she swam. If the
   grudge kept her from dropping the one that she had, she is said to have stuck to it.
 - A revival is a win by the exact method of an earlier packet, which nobody swam by for at least two
