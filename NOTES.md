@@ -1,5 +1,11 @@
 # Notes
 
+## Open questions
+- Should a file of orders that holds none still put "with orders" in the masthead? For now it doesn't:
+  the chronicle is the one without orders, to the byte.
+- Should `--out` be allowed to replace the file of orders? The ticket doesn't list that refusal. For now
+  it's refused, since the history couldn't be told again without them.
+
 ## Rules that must always hold
 1. A packet's directions are the habits that its champion really swam by, and name no shadow that fell
    only while she slept.
@@ -12,7 +18,10 @@
 6. An upset cites a mishap if and only if the leader had one between taking that lead and being
    passed, and it cites the latest.
 7. A chart's key names every mark on it, and no other.
-8. The same seed tells the same history, from one build to the next. People keep their seeds.
+8. The same seed and orders tell the same history, from one build to the next. People keep their seeds.
+9. A grower under orders swims by exactly those orders, except when she defends a title.
+10. An order never changes an earlier season's report, packet or log.
+11. A refused command prints nothing but its reason, and makes or changes no file.
 
 ## Other rules that a user would notice
 - There are always 36 growers, and a season is 28 days. A hatchling replaces each grower who dies,
@@ -36,12 +45,31 @@
   for at least 5 days. Her stings and scorchings count from the first day of that spell in front
   through the day that she was passed, both included. With none, she is "simply outgrown".
 - A grudge takes at least 24 hours in one rival's shade. Its holder follows that rival until she has
-  returned as many hours, wins the contest, or one of them dies. At most two are open at once.
-  Season 1 starts none.
+  returned as many hours, wins the contest, comes under orders, or one of them dies. At most two are
+  open at once. Season 1 starts none.
 - A champion is said to have taken up her method for a grudge only if it changed how she swam. If the
   grudge kept her from dropping the one that she had, she is said to have stuck to it.
 - A revival is a win by the exact method of an earlier packet, which nobody swam by for at least two
   seasons running since that packet.
-- Without `--seasons`, the chronicle ends at the first revival in season 6 or later.
-- The log has only the swimming. It shows neither its seed nor who bought a packet.
-- A longer history begins with the shorter one of the same seed.
+- Without `--seasons`, the chronicle ends at the first revival in season 6 or later that isn't
+  before the last order's season.
+- The log has only the swimming. It doesn't show its seed, its orders or who bought a packet.
+- A longer history begins with the shorter one of the same seed and orders.
+
+### Orders
+- A grower under orders still makes up her own mind each season, and is overruled. So a first order to
+  swim as she would have anyway leaves that season's swimming as it was.
+- She buys no packet, even if she's told to swim by it, but counts among its method's growers. She starts
+  no grudge. Rivals may resent her, and then follow the way that she really swims.
+- She drops a grudge in her first season under orders, even if she wins or gets even in it. If her rival
+  has just died, that's reported instead.
+- If she wins, except when defending, she "only did as she was told".
+- An order that waits for a title defense is still her previous order, which her next one amends.
+- Each report ends with a paragraph for each grower under orders, in the register's order. It says that
+  her order waits only if she swam otherwise. In the first season without her, it says that she has died,
+  and comes just before any for the hatchling who took her place.
+- Names and directions have to match in case, and a direction needs its period. Tabs count as spaces.
+  The file is UTF-8, and may have CR LF line ends and a byte-order mark.
+- A refusal names one line: the first that's badly written or repeats a grower and season, or else the
+  first that the history shows to be for a grower who won't be there. Orders beyond `--seasons` are
+  only spared that last check.
