@@ -22,6 +22,11 @@ table Route.direction(self, rising: Rising) -> Str {
   :middle   | _      => "Hold the middle of the lake."
 }
 
+// Whether any packet words the route this way.
+pub fn Route.is_worded(self, direction: Str) -> Bool {
+  Rising.all.any(rising => @direction(rising) == direction)
+}
+
 pub table Nerve | direction: Str {
   wary          | "Shun the anemones."
   bold          | "Ignore the anemones."
