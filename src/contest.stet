@@ -3,6 +3,7 @@ import random
 import ./grower { Grower, Market }
 import ./lake { Climate }
 import ./names { Registry }
+import ./orders { Order }
 import ./packet { Packet }
 import ./season { Season }
 import ./habits
@@ -73,10 +74,12 @@ pub spec fn Round.is_defense_of(self, last: Round) -> Bool {
 // A grower who means to take another's light.
 pub data Pursuit { pursuer: Text, quarry: Text }
 
-// If both are alive, the pursuer takes her quarry's method, but rides the surface.
+// If both are alive, the pursuer takes her quarry's method, but rides the surface. Orders come
+// first.
 fn Pursuit.begin(self, edit growers: List<Grower>, last: Round) {
   pursuer = growers.find_where(each => each.name == @pursuer) else return
   quarry = growers.find_where(each => each.name == @quarry) else return
+  if growers[pursuer].standing_orders is not none { return }
   method = habits.Method { ..growers[quarry].method, depth: :surface }
   before = last.growers[pursuer]
   if method == before.method and method != growers[pursuer].method {
@@ -93,12 +96,16 @@ pub fn Contest.new(seed: Int) -> Contest {
   Contest { rng: random.stream(seed, 0), registry: Registry(random.stream(seed, 1)) }
 }
 
-pub fn Contest.first_round(edit self) -> Round {
+// This and `round_after` get only the orders that are given in the season that they play.
+pub fn Contest.first_round(edit self, orders: [Order] = []) -> Round {
   claim result.number == 1
 
   var growers = List<Grower>()
   for _ in 0..lanes {
-    growers.push(grower.founder(@registry.name_grower(), edit @rng))
+    var founder = grower.founder(@registry.name_grower(), edit @rng)
+    founder.take_order(orders, habits.tradition)
+    founder.obey(1)
+    growers.push(founder)
   }
 
   @play(1, growers)
@@ -109,6 +116,7 @@ pub fn Contest.round_after(
   last: Round,
   pursuits: [Pursuit],
   forgotten: [Packet],
+  orders: [Order] = [],
 ) -> Round {
   proved require every pursuit in pursuits { pursuit.pursuer != last.packet.champion }
   claim result.number == last.number + 1
@@ -138,7 +146,15 @@ pub fn Contest.round_after(
       harvest = 0
     }
 
-    each.reconsider(harvest, market, edit @rng)
+    each.take_order(orders, each.method)
+    if each.standing_orders is none or lane == last.winner {
+      each.reconsider(harvest, market, edit @rng)
+    } else {
+      // She makes up her mind all the same, or everyone after her would have different luck.
+      var overruled = copy each
+      overruled.reconsider(harvest, market, edit @rng)
+      each.obey(number)
+    }
   }
 
   for pursuit in pursuits { pursuit.begin(edit growers, last) }

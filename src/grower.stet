@@ -1,6 +1,7 @@
 // A grower, and how she settles on a method between seasons.
 import random
 import ./habits { Method }
+import ./orders { Order }
 import ./packet { Packet }
 
 // `credulity` is her chance of taking up a packet that promises far more than she grew. If she
@@ -22,6 +23,7 @@ pub type Origin =
   | rummaged(variety: Text)
   | pursued(quarry: Text)
   | persisted(quarry: Text)  // She had it already, and would have dropped it but for a grudge.
+  | ordered
 
 pub data Grower {
   name: Text,
@@ -30,6 +32,9 @@ pub data Grower {
   method: Method = habits.tradition,
   origin: Origin = :raised,
   since: Int,
+
+  // How the reader has told her to swim, from her first order until she dies.
+  standing_orders: Method? = none,
 }
 
 // A grower whose first season is `season`.
@@ -58,6 +63,19 @@ pub fn Grower.adopt(edit self, method: Method, take origin: Origin, season: Int)
   @method = method
   @origin = origin
   @since = season
+}
+
+// Takes her order, if this season has one for her. A first order amends `swum`.
+pub fn Grower.take_order(edit self, orders: [Order], swum: Method) {
+  order = orders.first_where(each => each.grower == @name) else return
+  @standing_orders = order.applied_to(@standing_orders else swum)
+}
+
+// The credit goes to her orders even if she swam that way already, so she's nobody's customer.
+pub fn Grower.obey(edit self, season: Int) {
+  method = @standing_orders else return
+  @adopt(method, :ordered, season)
+  @origin = :ordered
 }
 
 fn Grower.tinker(edit self, season: Int, edit rng: random.Rng) {

@@ -3,6 +3,7 @@ import ./archive { Archive, Revival }
 import ./contest { Contest, Round }
 import ./fad { Fad }
 import ./grudge { Development, Ledger }
+import ./orders { Order }
 import ./upset { Upset }
 
 // All that there is to tell of a season, apart from the round itself.
@@ -33,22 +34,24 @@ pub type History {
   // A champion holds no grudge, which would take her off her own method.
   claim every each in @ledger.open { each.cause.under != @round.packet.champion }
 
-// A history of one season.
-pub fn History.new(seed: Int) -> History {
+// A history of one season, with the orders that are given in it.
+pub fn History.new(seed: Int, orders: [Order] = []) -> History {
   var contest = Contest(seed), archive = Archive()
-  round = contest.first_round()
+  round = contest.first_round(orders)
   news = News { upset: upset.find(round), revival: archive.file(round) }
   History { contest, ledger: Ledger(), archive, round, news }
 }
 
-pub fn History.advance(edit self) {
+// Adds a season, with the orders that are given in it.
+pub fn History.advance(edit self, orders: [Order] = []) {
   claim @archive.rounds == old @archive.rounds + [@round]
   claim @round.is_defense_of(old @round)
 
   // No grudge drops out of the news before it has ended.
   claim grudge.follows_up(@news.grudges, grudge.left_open(old @news.grudges))
 
-  next = @contest.round_after(@round, @ledger.pursuits(), @archive.forgotten(@round.number))
+  forgotten = @archive.forgotten(@round.number)
+  next = @contest.round_after(@round, @ledger.pursuits(), forgotten, orders)
   grudges = @ledger.review(@round, next, @archive.rounds)
   revival = @archive.file(next)
   @news = News { fad: Fad(@round, next), upset: upset.find(next), grudges, revival }

@@ -1,5 +1,6 @@
 import ./event
 import ./habits
+import ./orders { Orders }
 
 test "a grudge's holder swims over her enemy's route until it ends, and it ends once" (seed: Int) {
   var history = History(seed), open = List<Text>()
@@ -115,6 +116,86 @@ test "a grower dates her method from the season in which she began to swim by it
       } else {
         expect each.since == history.round.number and each.origin is not :persisted(_)
       }
+    }
+  }
+}
+
+// A season of seed 11, whose first two champions are Enid Custard and Dorcas Bobbin.
+fn ordered(file: Str, season: Int) -> History {
+  book = Orders.parse(file)
+  var history = History(11, book.given_in(1))
+  for number in 2..=season { history.advance(book.given_in(number)) }
+  history
+}
+
+fn History.method_of(self, name: Str) -> habits.Method {
+  @round.season.diaries[@round.lane_of(name) else panic("she's alive")].method
+}
+
+test "an order stands until the next, which changes only the habits that it names" {
+  file = "1 Ruby Ruffle: Hug the western shore.\n3 Ruby Ruffle: Plant one fathom deep."
+  western = habits.Method { ..habits.tradition, route: :western }
+  expect ordered(file, each(1, 2)).method_of("Ruby Ruffle") == western
+  expect ordered(file, each(3, 4)).method_of("Ruby Ruffle")
+    == habits.Method { ..western, depth: :deep }
+}
+
+test "a first order amends last season's method, or tradition if she's new" {
+  season = each(1, 2, 4)
+  (last, free) = (ordered("", max(season - 1, 1)), ordered("", season))
+  var file = ""
+  for each in free.round.growers { file.add("{season} {each.name}: Plant one fathom deep.\n") }
+  history = ordered(file, season)
+  for each in history.round.growers {
+    is_new = season == 1 or last.round.lane_of(each.name) is none
+    swum = if is_new { habits.tradition } else { last.method_of(each.name) }
+    is_defending = season > 1 and each.name == last.round.packet.champion
+    expect history.method_of(each.name)
+      == if is_defending { swum } else { habits.Method { ..swum, depth: :deep } }
+  }
+}
+
+test "a champion's order waits while she defends, and her next one amends it" {
+  file = "2 Enid Custard: Ignore the anemones.\n3 Enid Custard: Lie in until ten."
+  packet = ordered(file, 1).round.packet
+  expect ordered(file, 2).method_of("Enid Custard") == packet.method
+  expect ordered(file, 3).method_of("Enid Custard")
+    == habits.Method { ..packet.method, nerve: :bold, rising: :late }
+}
+
+// Mabel resents Dorcas from season 2, and is still following her in season 4.
+test "a rival follows a grower where her orders take her" {
+  history = ordered("4 Dorcas Bobbin: Hug the western shadow. Plant one fathom deep.", 4)
+  quarry = history.method_of("Dorcas Bobbin")
+  expect quarry.route == :western and quarry.depth == :deep
+  expect history.method_of("Mabel Parasol") == habits.Method { ..quarry, depth: :surface }
+}
+
+test "a grower with a grudge obeys her orders, and doesn't follow her rival" {
+  swum = ordered("", 2).method_of("Mabel Parasol")
+  history = ordered("3 Mabel Parasol: Hug the western shadow.", 3)
+  expect history.method_of("Mabel Parasol") == habits.Method { ..swum, route: :western }
+}
+
+test "first orders to swim as they would have anyway change no swimming, and buy no packet" (
+  seed: Int,
+  chosen: u64,
+) {
+  var free = History(seed)
+  for number in 2..=4 {
+    var history = copy free, file = ""
+    free.advance()
+    for lane, each in free.round.growers {
+      if (chosen >> lane) & 1 == 1 {
+        file.add("{number} {each.name}: {each.method.directions()}\n")
+      }
+    }
+
+    defender = history.round.winner
+    history.advance(Orders.parse(file).given_in(number))
+    expect history.round.season == free.round.season
+    for lane, each in history.round.growers {
+      expect (each.origin == :ordered) == ((chosen >> lane) & 1 == 1 and lane != defender)
     }
   }
 }

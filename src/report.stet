@@ -206,6 +206,7 @@ fn champions_story(round: Round, news: News, edit speaker: Voice) -> Text {
     ])
     :pursued(quarry) => "{name} only took up her method to annoy {quarry}, and it came up roses."
     :persisted(quarry) => "{name} only stuck to her method to annoy {quarry}, and it came up roses."
+    :ordered => "{name} only did as she was told."
     :defied(variety) => speaker.pick("defied", [
       "{name} read the {variety} packet {when}, and did otherwise on principle.",
       "{name} has been contradicting {variety}, and calls it a philosophy.",
