@@ -51,6 +51,10 @@ pub fn Round.lane_of(self, name: Str) -> Int? {
   @growers.find_where(each => each.name == name)
 }
 
+pub fn Round.has_under_orders(self, name: Str) -> Bool {
+  @lane_of(name) is some(lane) and @growers[lane].standing_orders is not none
+}
+
 pub fn Round.lanes_using(self, method: habits.Method) -> List<Int> {
   claim every lane in result { 0 <= lane < lanes and @season.diaries[lane].method == method }
   claim every lane, each in @season.diaries {

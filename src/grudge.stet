@@ -18,6 +18,7 @@ pub type Turn =
   | nursed
   | repaid(Shading)
   | forgiven      // The holder won the contest.
+  | dropped       // The holder has come under orders.
   | buried(Text)  // This party has died.
 
 pub data Development { grudge: Grudge, turn: Turn }
@@ -43,6 +44,9 @@ spec fn Grudge.is_true_of(self, rounds: [Round]) -> Bool {
 spec fn is_turn_of(turn: Turn, grudge: Grudge, round: Round) -> Bool {
   (holder, enemy) = (grudge.cause.under, grudge.cause.over)
   is_even = grudge.hours_repaid >= grudge.cause.hours
+
+  // Under orders, she can only drop a grudge or outlive it.
+  if round.has_under_orders(holder) and turn is not :dropped | :buried(_) { return false }
   match turn {
     :born => grudge.cause.season == round.number
       and (grudge.motive != :robbed or enemy == round.packet.champion)
@@ -53,6 +57,7 @@ spec fn is_turn_of(turn: Turn, grudge: Grudge, round: Round) -> Bool {
     :repaid(revenge) =>
       is_even and revenge.happened_in(round) and revenge.over == holder and revenge.under == enemy
     :forgiven => not is_even and holder == round.packet.champion
+    :dropped => round.has_under_orders(holder) and round.lane_of(enemy) is not none
     :buried(name) => (name == holder or name == enemy)
       and every each in round.growers { each.name != name }
   }
@@ -119,11 +124,10 @@ fn Grudge.advance(edit self, round: Round) -> Turn {
 
   holder = round.lane_of(@cause.under) else return :buried(@cause.under)
   enemy = round.lane_of(@cause.over) else return :buried(@cause.over)
-  if event.shading(round, holder, enemy) is some(revenge) {
-    @hours_repaid += revenge.hours
-    if @hours_repaid >= @cause.hours { return :repaid(revenge) }
-  }
-
+  shading = event.shading(round, holder, enemy)
+  @hours_repaid += shading?.hours else 0
+  if round.has_under_orders(@cause.under) { return :dropped }
+  if shading is some(revenge) and @hours_repaid >= @cause.hours { return :repaid(revenge) }
   if @cause.under == round.packet.champion { :forgiven } else { :nursed }
 }
 
@@ -145,6 +149,7 @@ fn betrayal(last: Round, round: Round) -> Shading? {
 }
 
 // Nobody is party to two grudges at once, or starts one that either of them won't live to see.
+// Neither a champion nor a grower under orders starts one.
 fn Ledger.has_room_for(self, cause: Shading, round: Round) -> Bool {
   is_free = [cause.over, cause.under].all(name => {
     lane = round.lane_of(name) else panic("a new grievance is between this round's growers")
@@ -152,7 +157,8 @@ fn Ledger.has_room_for(self, cause: Shading, round: Round) -> Bool {
     round.stays_on(lane) and not is_busy
   })
 
-  is_free and @open.size < most_open and cause.under != round.packet.champion
+  may_resent = cause.under != round.packet.champion and not round.has_under_orders(cause.under)
+  is_free and @open.size < most_open and may_resent
 }
 
 // Moves each open grudge on by a season, and opens at most one more.
@@ -193,7 +199,9 @@ pub fn Ledger.review(
     }
 
     invariant every each in grievances {
-      each.hours_repaid == 0 and each.cause.happened_in(round) and is_turn_of(:born, each, round)
+      each.hours_repaid == 0
+        and each.cause.happened_in(round)
+        and (round.has_under_orders(each.cause.under) or is_turn_of(:born, each, round))
     }
 
     invariant every each in grievances { each.has_true_motive(last, round, news) }

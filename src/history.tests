@@ -199,3 +199,50 @@ test "first orders to swim as they would have anyway change no swimming, and buy
     }
   }
 }
+
+fn History.turns_of(self, holder: Str) -> List<grudge.Turn> {
+  @news.grudges.filter(each => each.grudge.cause.under == holder).map(each => copy each.turn)
+}
+
+test "a grower under orders starts no grudge, even while she defends her title" {
+  expect ordered("", 2).turns_of("Mabel Parasol") == [:born]
+  as_she_would = ordered("", 2).method_of("Mabel Parasol").directions()
+  expect ordered("2 Mabel Parasol: {as_she_would}", 2).turns_of("Mabel Parasol").is_empty()
+
+  expect ordered("", 4).turns_of("Josephine Fringe") == [:born]
+  expect ordered("4 Josephine Fringe: Rise at eight.", 4).turns_of("Josephine Fringe").is_empty()
+}
+
+test "a grudge is dropped on orders, even by a holder who wins or gets even" {
+  winner = ordered("3 Mabel Parasol: Lie in until ten. Hug the eastern shore.", 3)
+  expect winner.round.packet.champion == "Mabel Parasol"
+  expect winner.turns_of("Mabel Parasol") == [:dropped]
+
+  free = ordered("", 4)
+  expect free.turns_of("Mabel Parasol") is [:repaid(_)]
+  file = "4 Mabel Parasol: {free.method_of("Mabel Parasol").directions()}"
+  expect ordered(file, 4).turns_of("Mabel Parasol") == [:dropped]
+  expect ordered(file, 5).turns_of("Mabel Parasol").is_empty()
+}
+
+test "when everyone comes under orders, each grudge is dropped unless a death has ended it" {
+  var dead_rivals = 0
+  for seed in 1..=4 {
+    var free = History(seed)
+    for number in 2..=20 {
+      var history = copy free, file = ""
+      free.advance()
+      for each in free.round.growers { file.add("{number} {each.name}: Rise at eight.\n") }
+      history.advance(Orders.parse(file).given_in(number))
+      was_open = free.news.grudges.filter(each => each.turn != :born)
+      expect history.news.grudges.size == was_open.size
+      for at, each in was_open {
+        expect history.news.grudges[at].turn
+          == if each.turn is :buried(_) { copy each.turn } else { grudge.Turn.dropped }
+        if each.turn == :buried(each.grudge.cause.over) { dead_rivals += 1 }
+      }
+    }
+  }
+
+  expect dead_rivals > 0
+}

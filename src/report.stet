@@ -334,6 +334,7 @@ fn grudge_story(news: Development, edit notes: Footnotes, edit speaker: Voice) -
       ])
     }
     :forgiven => "As champion, {holder} can afford to forgive {enemy} {cited}, and does so loudly."
+    :dropped => "{holder} drops her grudge against {enemy} {cited}, on orders."
     :buried(name) if name == holder =>
       "{holder} has died, and took her grudge against {enemy} {cited} to the bottom."
     :buried(_) => "{enemy} has died, which {holder} regards as cheating {cited}."
