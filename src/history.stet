@@ -12,6 +12,18 @@ pub data News {
   upset: Upset?,
   grudges: List<Development> = [],
   revival: Revival?,
+
+  // The growers under orders who have died since last season, by the lanes that they had.
+  past_orders: Map<Int, Text> = Map(),
+}
+
+fn past_orders(last: Round) -> Map<Int, Text> {
+  var dead = Map<Int, Text>()
+  for lane, each in last.growers {
+    if each.standing_orders is not none and not last.stays_on(lane) { dead[lane] = each.name }
+  }
+
+  dead
 }
 
 pub type History {
@@ -54,6 +66,13 @@ pub fn History.advance(edit self, orders: [Order] = []) {
   next = @contest.round_after(@round, @ledger.pursuits(), forgotten, orders)
   grudges = @ledger.review(@round, next, @archive.rounds)
   revival = @archive.file(next)
-  @news = News { fad: Fad(@round, next), upset: upset.find(next), grudges, revival }
+  @news = News {
+    fad: Fad(@round, next),
+    upset: upset.find(next),
+    grudges,
+    revival,
+    past_orders: past_orders(@round),
+  }
+
   @round = next
 }

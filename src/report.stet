@@ -341,6 +341,18 @@ fn grudge_story(news: Development, edit notes: Footnotes, edit speaker: Voice) -
   }
 }
 
+// The paragraph on a lane's grower, if she's under orders.
+fn orders_story(round: Round, lane: Int) -> Text? {
+  grower = round.growers[lane]
+  ordered = try grower.standing_orders
+  swum = round.season.diaries[lane].method
+  place = ordinal(round.season.place_of(lane))
+  unshaded = round.season.unshaded_harvest(lane).with_commas()
+  excuse = if swum == ordered { "" } else { " Her order waits while she defends her title." }
+  "Under orders: {grower.name}. {swum.directions()} She came {place} with "
+    + "{round.harvest(lane).with_commas()} grains, and unshaded would have had {unshaded}.{excuse}"
+}
+
 fn headline(round: Round, news: News, edit speaker: Voice) -> Text {
   craze = news.fad else return "The contest opens"
   variety = craze.packet.variety
@@ -385,6 +397,14 @@ pub fn typed(round: Round, news: News, edit speaker: Voice) -> Text {
 
   gossip = news.grudges.map(each => grudge_story(each, edit notes, edit speaker))
   if not gossip.is_empty() { blocks.push(paragraph(gossip.join(" "))) }
+  for lane in 0..lanes {
+    if news.past_orders.get(lane) is some(name) {
+      blocks.push(paragraph("Past all orders: {name} has died."))
+    }
+
+    if orders_story(round, lane) is some(told) { blocks.push(paragraph(told)) }
+  }
+
   if not notes.notes.is_empty() { blocks.push(notes.typed()) }
   blocks.join("\n")
 }

@@ -1,5 +1,6 @@
 import random
 import ./history { History }
+import ./orders { Orders }
 
 // A season's report, told over until each of its wordings has had a turn, all on one line.
 fn tellings(seed: Int, season: Int) -> Text {
@@ -42,4 +43,58 @@ test can_say {
   102, 4, "was over"        => false  // It's the method of the newest packet.
   3390, 9, "unfashionable"  => false  // So is this.
   0, 4, "doing whatever"    => false  // She shares a habit with it.
+}
+
+// The paragraphs of a season's report in seed 11, each on one line. The last has the footnotes.
+fn paragraphs(file: Str, season: Int) -> List<Text> {
+  book = Orders.parse(file)
+  var history = History(11, book.given_in(1)), speaker = Voice(random.new(1))
+  for number in 2..=season { history.advance(book.given_in(number)) }
+  told = typed(history.round, history.news, edit speaker)
+  told.split_text("\n\n").map(each => each.words().list().join(" "))
+}
+
+fn on_orders(file: Str, season: Int) -> List<Text> {
+  paragraphs(file, season).filter(each => each.contains(" orders: "))
+}
+
+test "a report tells how a grower under orders won, dropped her grudge and swam" {
+  told = paragraphs("3 Mabel Parasol: Hug the eastern shadow. Lie in until ten.", 3)
+  [.., story, gossip, orders, notes] = told else panic("a report has paragraphs")
+  expect story.starts_with("Mabel Parasol only did as she was told. Just one other")
+  expect gossip.starts_with("Mabel Parasol drops her grudge against Dorcas Bobbin [2], on orders.")
+  expect notes.contains("[2] Season 2, from day 2, 8 am: Dorcas Bobbin shades Mabel Parasol")
+  expect orders
+    == "Under orders: Mabel Parasol. Lie in until ten. Hug the eastern shore. Shun the "
+      + "anemones. Ride the surface. She came 1st with 17,904 grains, and unshaded would have had 22,479."
+}
+
+test "an order is said to wait only if the champion swam otherwise" {
+  swum = "Under orders: Enid Custard. Rise at eight. Turn your back on the sun. Shun the anemones. "
+    + "Ride the surface. She came 33rd with 8,488 grains, and unshaded would have had 20,808."
+  expect on_orders("2 Enid Custard: Shun the anemones.", 2) == [swum]
+  expect on_orders("2 Enid Custard: Ignore the anemones.", 2)
+    == ["{swum} Her order waits while she defends her title."]
+}
+
+test "a death is told once" {
+  file = "3 Jemima Eddy: Rise before dawn."
+  expect on_orders(file, 4) == ["Past all orders: Jemima Eddy has died."]
+  expect on_orders(file, each(2, 5)).is_empty()
+}
+
+test "the living and the dead come in the register's order, and a hatchling after her forerunner" {
+  var history = History(11), file = "", expected = List<Text>()
+  for _ in 2..=3 { history.advance() }
+  last = copy history.round
+  history.advance()
+  for lane, each in history.round.growers {
+    before = last.growers[lane]
+    file = "3 {before.name}: {before.method.directions()}\n4 {each.name}: Rise at eight.\n{file}"
+    if each.name != before.name { expected.push("Past all orders: {before.name} has died") }
+    expected.push("Under orders: {each.name}")
+  }
+
+  expect expected.size > lanes
+  expect on_orders(file, 4).map(each => copy each.cut('.').0) == expected
 }
