@@ -1,34 +1,54 @@
 import cli
 import io
+import system
 import ./chronicle
+import ./orders { Orders, Refusal }
 
 // Chronicles the growing contest of the golden jellyfish of Jellyfish Lake.
+// An order is a line with a season, a grower and one to four directions:
+// 3 Mabel Parasol: Lie in until ten. Ignore the anemones.
 data Options {
   seed: Int?,                   // which history to tell (default: a new one)
   seasons: chronicle.Seasons?,  // how many seasons to tell (default: until a revival)
+  orders: cli.File?,            // give growers the orders in this file (needs --seed)
   log: Bool,                    // write the hourly log in place of the chronicle (needs --seed)
   out: cli.File?,               // save to this file in place of printing
 }
   where not log or seed is not none,
-    "--log needs --seed, with the number in your chronicle's masthead"
+    "--log needs --seed, with the number in your chronicle's masthead",
+    orders is none or seed is not none,
+    "--orders needs --seed, with the number in your chronicle's masthead"
 
 Options is cli.Cli {
-  seed as "--seed N", seasons as "--seasons N", out as "-o --out FILE"
+  seed as "--seed N", seasons as "--seasons N", orders as "--orders FILE", out as "-o --out FILE"
 }
 
 // A log doesn't name its seed, so it's only ever written for the one that the user gave.
-claim before chronicle.write_log(seed, _, _) {
+claim before chronicle.write_log(seed, _, _, _) {
   any cli.read<Options>(_, _, _, _, _) returned options { options.seed == seed }
+}
+
+fn read_orders(file: cli.File?) -> Orders {
+  path = file?.path() else return Orders()
+  Orders.parse(io.read_text(path))
 }
 
 fn main() -> u8 {
   options = cli.read<Options>("growers") catch e { return cli.report(e) }
   seed = options.seed else Random.below(1_000_000)
+  orders = read_orders(options.orders) catch e {
+    return match e {
+      io.Error(unread) => io.report(2, "growers: {unread}")
+      Refusal(refusal) =>
+        io.report(2, "growers: line {refusal.line}: {system.unquoted_line(refusal.reason)}")
+    }
+  }
+
   io.save_or_print(options.out?.path(), add => {
     if options.log {
-      chronicle.write_log(seed, options.seasons, add)
+      chronicle.write_log(seed, options.seasons, orders, add)
     } else {
-      chronicle.write(seed, options.seasons, add)
+      chronicle.write(seed, options.seasons, orders, add)
     }
   }) catch e {
     return io.report(1, "growers: {e}")

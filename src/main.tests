@@ -91,3 +91,90 @@ test "a file that can't be saved is reported" with scenarios {
     expect result.exit_code == 1 and result.stderr.contains("no such file or folder")
   })
 }
+
+fn printed_with(orders: Str, arguments: Str) -> Text {
+  write_file("orders.txt", orders)
+  printed("{arguments} --orders orders.txt")
+}
+
+// What comes after the masthead and before the catalog.
+fn seasons_in(chronicle: Str) -> Text {
+  chronicle.cut_text("THE BACK CATALOG").0.cut_text("SEASON 1").1 else panic("it has a season")
+}
+
+test "the same seed and orders tell the same history, printed or saved" with scenarios {
+  with_tool(() => {
+    history = printed_with("2 Ruby Ruffle: Plant one fathom deep.", "--seed 11 --seasons 2")
+    expect history.contains("A true record. Seed 11, with orders\n")
+    expect history.contains("Under orders: Ruby Ruffle.")
+    expect printed("--seed 11 --seasons 2 --orders orders.txt --out lake.txt") == ""
+    expect read_file("lake.txt") == history
+  })
+}
+
+test "a file with no orders changes nothing" with scenarios {
+  with_tool(() => {
+    expect printed_with(each("", "# Not yet.\n\n"), "--seed 11 --seasons 1")
+      == printed("--seed 11 --seasons 1")
+  })
+}
+
+// Mabel's grudge is born in season 2, and dropped in season 3.
+test "an order changes its own season's report and log, and no earlier one" with scenarios {
+  with_tool(() => {
+    history = printed_with("3 Mabel Parasol: Lie in until ten.", "--seed 11 --seasons 3")
+    expect seasons_in(history).starts_with(seasons_in(printed("--seed 11 --seasons 2")))
+    log = printed("--seed 11 --seasons 3 --log --orders orders.txt")
+    expect log.starts_with(printed("--seed 11 --seasons 2 --log"))
+    expect log != printed("--seed 11 --seasons 3 --log")
+  })
+}
+
+// Seed 11 ends with Ida's revival in season 10.
+test "the chronicle doesn't end before the last order's season" with scenarios {
+  with_tool(() => {
+    history = printed_with("11 Ida Brackish: Rise before dawn.", "--seed 11")
+    expect seasons_in(history).starts_with(seasons_in(printed("--seed 11")))
+    expect history.contains("Under orders: Ida Brackish.")
+  })
+}
+
+test "the help shows an order that can be given" with scenarios {
+  with_tool(() => {
+    help = printed("--help")
+    order = help.lines().first_where(line => line.contains("Mabel")) else panic("there is no order")
+    expect printed_with(order, "--seed 11 --seasons 3").contains("Under orders: Mabel Parasol.")
+  })
+}
+
+// Why a command is refused. It has to print nothing else, and make or change no file.
+fn refusal_of(arguments: Str) -> Text {
+  write_file("kept.txt", "an old log")
+  refusal = run_command("{arguments} {each("", "--log", "--out kept.txt", "--log -o new.txt")}")
+  expect refusal.exit_code == 2 and refusal.stdout == ""
+  expect read_file("kept.txt") == "an old log" and read_file("new.txt") is none
+  refusal.stderr
+}
+
+test "orders without a seed are refused" with scenarios {
+  with_tool(() => {
+    write_file("orders.txt", "1 Zelda Wafture: Rise at eight.\n")
+    expect refusal_of("--seasons 1 --orders orders.txt").contains("needs --seed")
+  })
+}
+
+test "a file of orders that can't be read is refused" with scenarios {
+  with_tool(() => {
+    write_file("folder/binary.txt", [0xff, 0xfe])
+    file = each("missing.txt", "folder", "folder/binary.txt")
+    expect refusal_of("--seed 11 --orders {file}").contains(file)
+  })
+}
+
+test "a badly written order is refused by its line, even beyond the last season" with scenarios {
+  with_tool(() => {
+    write_file("orders.txt", "# Undecided.\n\n5 Zelda Wafture: Rise at eight. Lie in until ten.\n")
+    expect refusal_of("--seed 11 --seasons 1 --orders orders.txt")
+      == "growers: line 3: \"Lie in until ten.\" is a second direction for one habit\n"
+  })
+}

@@ -85,6 +85,10 @@ pub fn Orders.parse(file: Str) -> Orders {
   orders
 }
 
+pub fn Orders.is_empty(self) -> Bool { @seasons.is_empty() }
+
+pub fn Orders.last_season(self) -> Int? { @seasons.keys().max() }
+
 // The orders that are given in a season, as they come in the file.
 pub fn Orders.given_in(self, season: Int) -> List<Order> {
   given = @seasons.get(season) else return []
