@@ -28,15 +28,17 @@ claim before chronicle.write_log(seed, _, _, _) {
   any cli.read<Options>(_, _, _, _, _) returned options { options.seed == seed }
 }
 
-fn read_orders(file: cli.File?) -> Orders {
-  path = file?.path() else return Orders()
-  Orders.parse(io.read_text(path))
+fn read_orders(options: Options, seed: Int) -> Orders {
+  path = options.orders?.path() else return Orders()
+  orders = Orders.parse(io.read_text(path))
+  chronicle.rehearse(seed, options.seasons, orders)
+  orders
 }
 
 fn main() -> u8 {
   options = cli.read<Options>("growers") catch e { return cli.report(e) }
   seed = options.seed else Random.below(1_000_000)
-  orders = read_orders(options.orders) catch e {
+  orders = read_orders(options, seed) catch e {
     return match e {
       io.Error(unread) => io.report(2, "growers: {unread}")
       Refusal(refusal) =>

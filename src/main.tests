@@ -178,3 +178,38 @@ test "a badly written order is refused by its line, even beyond the last season"
       == "growers: line 3: \"Lie in until ten.\" is a second direction for one habit\n"
   })
 }
+
+// Jemima's last season is 3, and Winifred hatches in season 4.
+test "an order for a grower who isn't in the lake is refused before anything is written"
+    with scenarios {
+  with_tool(() => {
+    (order, reason) = each(
+      ("4 Jemima Eddy", "Jemima Eddy has died, and her last season was 3"),
+      ("9223372036854775807 Jemima Eddy", "Jemima Eddy has died, and her last season was 3"),
+      ("3 Winifred Osmose", "Winifred Osmose isn't in the lake in season 3"),
+      ("2 Jemima", "Jemima isn't in the lake in season 2"),
+      ("12 Nobody Yet", "Nobody Yet isn't in the lake in season 12"),
+    )
+
+    write_file("orders.txt", "3 Jemima Eddy: Rise before dawn.\n{order}: Rise at eight.\n")
+    expect refusal_of("--seed 11 --orders orders.txt") == "growers: line 2: {reason}\n"
+  })
+}
+
+test "an order beyond the last season may be for anyone" with scenarios {
+  with_tool(() => {
+    history =
+      printed_with("4 {each("Jemima Eddy", "Nobody Yet")}: Rise at eight.", "--seed 11 --seasons 3")
+    expect seasons_in(history) == seasons_in(printed("--seed 11 --seasons 3"))
+    expect refusal_of("--seed 11 --seasons 4 --orders orders.txt").contains("line 1")
+  })
+}
+
+// A champion stays to defend her title, and Jemima only wins season 3 if she's told how.
+test "orders decide who is in the lake for later ones" with scenarios {
+  with_tool(() => {
+    orders =
+      "4 Jemima Eddy: Rise at eight.\n3 Jemima Eddy: Lie in until ten. Hug the eastern shore."
+    expect printed_with(orders, "--seed 11 --seasons 5").contains("Past all orders: Jemima Eddy")
+  })
+}

@@ -89,6 +89,11 @@ pub fn Orders.is_empty(self) -> Bool { @seasons.is_empty() }
 
 pub fn Orders.last_season(self) -> Int? { @seasons.keys().max() }
 
+// The orders for this season and all before it, from the earliest.
+pub fn Orders.given_by(self, last: Int) -> List<Order> {
+  @seasons.keys().filter(season => season <= last).sorted().flat_map(season => @given_in(season))
+}
+
 // The orders that are given in a season, as they come in the file.
 pub fn Orders.given_in(self, season: Int) -> List<Order> {
   given = @seasons.get(season) else return []
