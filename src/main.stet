@@ -35,8 +35,18 @@ fn read_orders(options: Options, seed: Int) -> Orders {
   orders
 }
 
+// If either file can't be looked at, reading or saving it will say why.
+fn Options.would_replace_orders(self) -> Bool {
+  (some(orders), some(out)) = (@orders?.path(), @out?.path()) else return false
+  io.is_same_file(orders, out) catch _ { false }
+}
+
 fn main() -> u8 {
   options = cli.read<Options>("growers") catch e { return cli.report(e) }
+  if options.would_replace_orders() {
+    return cli.report(cli.invalid("growers", "--out would replace your orders"))
+  }
+
   seed = options.seed else Random.below(1_000_000)
   orders = read_orders(options, seed) catch e {
     return match e {

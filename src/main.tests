@@ -213,3 +213,15 @@ test "orders decide who is in the lake for later ones" with scenarios {
     expect printed_with(orders, "--seed 11 --seasons 5").contains("Past all orders: Jemima Eddy")
   })
 }
+
+test "the output never replaces the orders" with scenarios {
+  with_tool(() => {
+    write_file("orders.txt", "1 Ruby Ruffle: Rise at eight.")
+    refusal = run_command("--seed 11 --orders orders.txt --out {each("", "./")}orders.txt")
+    expect refusal.exit_code == 2 and refusal.stdout == "" and refusal.stderr.contains("--out")
+    expect read_file("orders.txt") == "1 Ruby Ruffle: Rise at eight."
+
+    unsaved = run_command("--seed 11 --orders orders.txt --out {each("nowhere", "orders.txt")}/x")
+    expect unsaved.exit_code == 1
+  })
+}
