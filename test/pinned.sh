@@ -1,18 +1,23 @@
 #!/bin/sh
-# The same seed tells the same history from one build to the next, to the byte.
+# The same seed and orders tell the same history from one build to the next, to the byte.
 #
 # If only a chronicle's checksum differs, the words have changed. If a log's does, what happens in
 # the lake has changed, and seeds that people have kept no longer tell their histories.
 set -eu
 
 status=0
-while read -r pinned options; do
-  found=$("$PROGRAM" $options | cksum | tr ' ' /)
-  if [ "$found" != "$pinned" ]; then
-    echo "$options: the checksum and size are $found, but were $pinned"
+
+# Takes a checksum and size, the options, and what orders.txt holds.
+pin() {
+  printf '%b' "$3" > orders.txt
+  found=$("$PROGRAM" $2 | cksum | tr ' ' /)
+  if [ "$found" != "$1" ]; then
+    echo "$2 $3: the checksum and size are $found, but were $1"
     status=1
   fi
-done <<'PINS'
+}
+
+while read -r pinned options; do pin "$pinned" "$options" ''; done <<'PINS'
 1806372641/27686     --seed 0
 3754576618/4306990   --seed 0 --log
 2457035977/30228     --seed 11
@@ -33,4 +38,15 @@ done <<'PINS'
 143421741/2961       --seed 129 --seasons 1
 3743043104/8418      --seed 100 --seasons 3
 PINS
+
+pin 466937906/8877 '--seed 11 --seasons 3 --orders orders.txt' \
+  '3 Mabel Parasol: Hug the eastern shadow. Lie in until ten.\n'
+pin 2972271181/9001 '--seed 11 --seasons 3 --orders orders.txt' \
+  '2 Enid Custard: Ignore the anemones.\n'
+pin 2732779246/6243 '--seed 11 --seasons 2 --orders orders.txt' \
+  '# Two of us are playing.\n2 Ruby Ruffle: Plant one fathom deep.\n\n  1  Ruby Ruffle:  Hug the western shore.  \n1 Agnes Brackish: Ride the surface. Ignore the anemones. Hold the middle of the lake. Rise before dawn.'
+pin 2670342486/6003 '--seed 11 --seasons 2 --orders orders.txt' \
+  '2 Queenie Noonan: Rise at eight. Chase the sun east, then west. Shun the anemones. Ride the surface.\n9 Nobody Yet: Rise at eight.\n'
+pin 3858728307/12355 '--seed 11 --seasons 4 --orders orders.txt' \
+  '3 Jemima Eddy: Rise before dawn.\n'
 exit $status
