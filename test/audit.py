@@ -1,7 +1,8 @@
 #!/usr/bin/env python3
 """Reads chronicles as a suspicious rival would, and checks what they say against the lake's log.
 
-It knows only what the built program, $PROGRAM, prints, and shares no code with it.
+It knows only what the built program, $PROGRAM, prints, and shares no code with it. audit_orders.py does the
+same for chronicles with orders.
 """
 import collections
 import functools
@@ -40,11 +41,11 @@ class Diary(list):
     __hash__ = object.__hash__
 
 
-def read_log(seed):
+def read_log(options):
     """Returns each grower's rows, by season and then by name, in the order of the register."""
     habits.cache_clear()
     log = collections.defaultdict(lambda: collections.defaultdict(Diary))
-    for line in run("--seed", seed, "--log").splitlines()[1:]:
+    for line in run(*options, "--log").splitlines()[1:]:
         season, day, hour, sky, grower, deed, patch, depth, above, caught = line.split("\t")
         row = Row(int(season), int(day), int(hour), sky, grower, deed, patch, depth,
                   None if above == "-" else int(above), int(caught))
@@ -401,6 +402,7 @@ GOSSIP = {
     "repaid": ["{holder} is even with {enemy} {cited}", "{holder} has paid back {enemy} {cited}",
                "{holder} closed her account with {enemy} {cited}"],
     "forgiven": ["As champion, {holder} can afford to forgive {enemy} {cited}"],
+    "dropped": ["{holder} drops her grudge against {enemy} {cited}, on orders."],
     "holder died": ["{holder} has died, and took her grudge against {enemy} {cited}"],
     "enemy died": ["{enemy} has died, which {holder} regards as cheating {cited}"],
 }
@@ -416,12 +418,14 @@ def at_surface(directions):
     return directions.replace("Plant one fathom deep.", "Ride the surface.")
 
 
-def advance(grudge, growers):
+def advance(grudge, growers, ordered):
     """Returns the turn that an open grudge takes in this season, and the grudge with its new score."""
     if grudge.holder not in growers:
         return "holder died", grudge
     if grudge.enemy not in growers:
         return "enemy died", grudge
+    if grudge.holder in ordered:
+        return "dropped", grudge
     assert habits(growers[grudge.holder]) == at_surface(habits(growers[grudge.enemy])), grudge
     grudge = grudge._replace(repaid=grudge.repaid + len(shaded_hours(growers, grudge.holder, grudge.enemy)))
     if grudge.repaid >= grudge.hours:
@@ -429,13 +433,13 @@ def advance(grudge, growers):
     return "forgiven" if grudge.holder == standings(growers)[0] else "nursed", grudge
 
 
-def check_ledger(was_open, report, season, log):
+def check_ledger(was_open, report, season, log, ordered):
     """Every open grudge takes the turn that the log gives it, and at most one is born. Returns the open ones."""
     growers, last = log[season], log.get(season - 1)
     champion, runner_up = standings(growers)[:2]
     still_open, grievances = [], [("robbed", runner_up, champion)] if last else []
     for grudge in was_open:
-        turn, grudge = advance(grudge, growers)
+        turn, grudge = advance(grudge, growers, ordered)
         assert is_told(turn, grudge, report), (turn, grudge, report)
         seen[turn] += 1
         if turn == "nursed":
@@ -445,13 +449,13 @@ def check_ledger(was_open, report, season, log):
     if last:
         author = standings(last)[0]
         grievances += [("betrayed", author, name) for name in followers_of(habits(last[author]), growers)
-                       if name not in last or habits(last[name]) != habits(last[author])]
+                       if name not in ordered and (name not in last or habits(last[name]) != habits(last[author]))]
 
     # The log of the last season doesn't show who will live to see another.
     survivors = log.get(season + 1, growers)
     free = set(survivors) - {name for grudge in still_open for name in (grudge.holder, grudge.enemy)}
     possible = [Grudge(motive, holder, enemy, season, hours, 0) for motive, holder, enemy in grievances
-                if len(still_open) < 2 and {holder, enemy} <= free and holder != champion
+                if len(still_open) < 2 and {holder, enemy} <= free and holder != champion and holder not in ordered
                 and (hours := len(shaded_hours(growers, enemy, holder))) >= 24]
     born = [grudge for grudge in possible if is_told(grudge.motive, grudge, report)]
     seen.update(grudge.motive for grudge in born)
@@ -521,6 +525,7 @@ def check_revival(prose, notes, packet, packets, log):
 # A phrase from each wording of how a champion came by her method.
 STORIES = {
     "again": ["{name} changed nothing and won again"],
+    "ordered": ["{name} only did as she was told."],
     "raised": ["{name} has never changed a habit", "{name}, who still swims as her mother did"],
     "bought": ["{name} bought {source} in good faith", "{name} took up {source} {when}, and was too idle",
                "Nobody had told {name} that there had been packets since {source}.",
@@ -571,7 +576,7 @@ def true_stories(packet, since, packets, grudges, log):
             yield "pursued", grudge.enemy
 
 
-def check_story(prose, packet, packets, grudges, log):
+def check_story(prose, packet, packets, grudges, log, ordered):
     """`grudges` has those that were open at the end of each season."""
     name, since = packet.champion, packet.number
     while name in log.get(since - 1, {}) and habits(log[since - 1][name]) == packet.directions:
@@ -580,6 +585,8 @@ def check_story(prose, packet, packets, grudges, log):
     if packet.number > 1 and packets[packet.number - 1].champion == name:
         assert since < packet.number, prose
         stories = [("again", "")]
+    elif name in ordered:
+        stories = [("ordered", "")]
     else:
         stories = list(true_stories(packet, since, packets, grudges, log))
     told = [(kind, wording) for kind, source in stories for wording in STORIES[kind]
@@ -604,14 +611,16 @@ def check_headline(headline, packet, packets, log):
         assert headline == f"{packet.champion} takes the prize".upper() or last.variety in headline, headline
 
 
-def audit(seed):
-    chronicle, log = run("--seed", seed), read_log(seed)
+def audit(options, orders=()):
+    """`orders` has the season and grower of each order that the options give. Returns the reports and the log."""
+    chronicle, log = run(*options), read_log(options)
     packets = read_packets(chronicle)
     reports = read_reports(chronicle)
     catalog = " ".join(chronicle.split("THE BACK CATALOG")[1].upper().split())
     assert list(packets) == list(reports) == list(log)
-    revivals = [season for season, report in reports.items() if "word for word" in report.prose and season >= 6]
-    assert revivals == [len(reports)], "the story ends on the first revival from season 6 on"
+    shortest = max([6, *(season for season, _ in orders)])
+    revivals = [season for season, report in reports.items() if "word for word" in report.prose and season >= shortest]
+    assert revivals == [len(reports)], "the story ends on the first revival from season 6 and the last order on"
     check_lives(log)
     weather, grudges = {}, {0: []}
     for season, packet in packets.items():
@@ -619,13 +628,14 @@ def audit(seed):
         check_packet(packet, log[season])
         report = reports[season]
         prose, notes = report.prose, report.notes
+        ordered = {name for given, name in orders if given <= season}
         weather[season] = check_weather(prose, log[season])
         assert set(map(int, re.findall(r"\[(\d+)\]", prose))) == set(notes), prose
         check_win(prose, packet, log[season])
         check_upset(prose, notes, packet, log)
         check_grudges(prose, notes, season, log)
-        grudges[season] = check_ledger(grudges[season - 1], report, season, log)
-        check_story(prose, packet, packets, grudges, log)
+        grudges[season] = check_ledger(grudges[season - 1], report, season, log, ordered)
+        check_story(prose, packet, packets, grudges, log, ordered)
         check_revival(prose, notes, packet, packets, log)
         check_headline(report.headline, packet, packets, log)
         if season == 1:
@@ -633,17 +643,22 @@ def audit(seed):
         else:
             check_uptake(prose, packets[season - 1], weather[season - 1] == "squall", log)
             check_fad(report, packets[season - 1], catalog, log)
+    return reports, log
 
 
-for seed in SEEDS:
-    print("seed", seed, end=" ")
-    audit(seed)
+if __name__ == "__main__":
+    for seed in SEEDS:
+        print("seed", seed, end=" ")
+        audit(["--seed", seed])
 
-# A check that never ran has shown nothing.
-print(seen)
-for kind in ["packet", "collapse", "upset", "mishap", "grudge", "revenge", "revival", "uptake", "margin", "chart",
-             "death", *GOSSIP, *(f"story: {kind}" for kind in STORIES),
-             "boast: stung", "boast: scorched", "fad: held", "fad: weathered", "fad: sagged", "fad: collapsed",
-             "fad: split", "fad: crowded out", "mishap: mended",
-             "weather: clear", "weather: blazing", "weather: mist", "weather: squall", "weather: stings"]:
-    assert seen[kind] >= (1 if kind in RARE else 10), kind
+    # A check that never ran has shown nothing.
+    print(seen)
+    for kind in ["packet", "collapse", "upset", "mishap", "grudge", "revenge", "revival", "uptake", "margin", "chart",
+                 "death", *GOSSIP, *(f"story: {kind}" for kind in STORIES),
+                 "boast: stung", "boast: scorched", "fad: held", "fad: weathered", "fad: sagged", "fad: collapsed",
+                 "fad: split", "fad: crowded out", "mishap: mended",
+                 "weather: clear", "weather: blazing", "weather: mist", "weather: squall", "weather: stings"]:
+        if kind in ("dropped", "story: ordered"):
+            assert seen[kind] == 0, kind
+        else:
+            assert seen[kind] >= (1 if kind in RARE else 10), kind
