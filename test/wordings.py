@@ -6,15 +6,17 @@ around them. A wording that isn't listed here fails, so a new one has to say wha
 """
 import collections
 import os
+import random
 import re
 import subprocess
 import sys
 import types
 
 SEEDS = [*range(1000), 28187]  # The last has a tie in the blame.
+ORDERED_SEEDS = range(100)
 BLANKS = {"NAME": r"([A-Z][a-z']+ [A-Z][a-z]+(?: No\. \d+)?)", "GIVEN": r"[A-Z][a-z]+", "N": r"(\d+(?:,\d{3})*)",
           "NTH": r"\d+(?:st|nd|rd|th)", "CITE": r"\[\d+\]", "WHEN": r"(?:this season|in season \d+)",
-          "HABIT": r'"([^".]*)\."'}
+          "HABIT": r'"([^".]*)\."', "METHOD": r"(?:[^.]+\. ){3}[^.]+"}
 
 
 def pattern_of(wording, flags):
@@ -155,16 +157,44 @@ PROSE = [
           "As champion, NAME can afford to forgive NAME CITE, and does so loudly.",
           "NAME has died, and took her grudge against NAME CITE to the bottom.",
           "NAME has died, which NAME regards as cheating CITE."),
+
+    # Orders
+    *when(lambda season, name: name in season.ordered and name == season.champion != season.last.champion,
+          "NAME only did as she was told."),
+    *when(lambda season, name, *_: name in season.ordered,
+          "NAME drops her grudge against NAME CITE, on orders.", "Past all orders: NAME has died."),
+    *when(lambda season, name, *_: name == season.last.champion,
+          "Under orders: NAME. METHOD. She came NTH with N grains, and unshaded would have had N. "
+          "Her order waits while she defends her title."),
+    *when(lambda season, name, *_: name in season.ordered,
+          "Under orders: NAME. METHOD. She came NTH with N grains, and unshaded would have had N."),
 ]
 
 
 KEY = ["O the fad", "@ this season's champion", ". others"]
 
 
-def read_seasons(seed):
+def run(seed, *options):
+    command = [os.environ["PROGRAM"], "--seed", str(seed), *options]
+    return subprocess.run(command, check=True, capture_output=True, text=True).stdout
+
+
+def give_orders(seed):
+    """Sends some of season 3's growers one way, from a few of them to the whole lake. Returns their names."""
+    rng = random.Random(seed)
+    register = re.findall(r"^3\t1\t10\t\w+\t([^\t]+)", run(seed, "--seasons", "3", "--log"), re.M)
+    names = rng.sample(register, rng.choice([3, 18, 36]))
+    order = rng.choice(["Lie in until ten.", "Hold the middle of the lake.", "Ignore the anemones.",
+                        "Rise before dawn. Hug the eastern shadow. Shun the anemones. Plant one fathom deep."])
+    with open("orders.txt", "w") as file:
+        file.writelines(f"3 {name}: {order}\n" for name in names)
+    return names
+
+
+def read_seasons(seed, has_orders):
     """Yields each season. `school` is how many swam as its champion did, and `followers` as the last one had."""
-    command = [os.environ["PROGRAM"], "--seed", str(seed)]
-    chronicle = subprocess.run(command, check=True, capture_output=True, text=True).stdout
+    ordered = give_orders(seed) if has_orders else []
+    chronicle = run(seed, "--orders", "orders.txt") if has_orders else run(seed)
     last, packets = None, {}
     for text in re.split(r"^SEASON \d+: ", chronicle.split("THE BACK CATALOG")[0], flags=re.M)[1:]:
         # Charts, footnotes and packets are indented.
@@ -178,7 +208,7 @@ def read_seasons(seed):
         last = types.SimpleNamespace(
             headline=headline, prose=prose, champion=champion, habits=set(directions.split(". ")), last=last,
             school=1 + int(others[1] if others else 0), followers=int(re.search(r"(\d+) growers?\b", prose)[1]),
-            variety=variety, packets=packets, chart=chart)
+            variety=variety, packets=packets, chart=chart, ordered=ordered)
         yield last
         packets[variety] = last.habits
 
@@ -209,12 +239,13 @@ def check_key(chart, where):
         false[key].append(where)
 
 
-for seed in SEEDS:
-    for number, season in enumerate(read_seasons(seed), 1):
-        check(season.headline, HEADLINES, season, f"seed {seed}, season {number}")
-        check(season.prose, PROSE, season, f"seed {seed}, season {number}")
+for seed, has_orders in [*((seed, False) for seed in SEEDS), *((seed, True) for seed in ORDERED_SEEDS)]:
+    for number, season in enumerate(read_seasons(seed, has_orders), 1):
+        where = f"seed {seed}{' with orders' * has_orders}, season {number}"
+        check(season.headline, HEADLINES, season, where)
+        check(season.prose, PROSE, season, where)
         if season.chart:
-            check_key(season.chart, f"seed {seed}, season {number}")
+            check_key(season.chart, where)
 
 faults = [f"false {len(places)} times, as in {places[0]}: {wording}" for wording, places in false.items()]
 faults += [f"never used: {wording}" for wording, _, _ in HEADLINES + PROSE if wording not in used]
