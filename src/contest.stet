@@ -35,6 +35,11 @@ pub type Round {
   claim @growers.size == lanes and @season.diaries.size == lanes
   claim every lane, each in @growers { @season.diaries[lane].method == each.method }
 
+  // Nobody is said to have done as she was told, unless she was.
+  claim every each in @growers {
+    if each.origin == :ordered { each.standing_orders is not none }
+  }
+
 pub fn Round.harvest(self, lane: Int) -> Int { @season.diaries[lane].harvest }
 
 pub fn Round.runner_up(self) -> Int {
@@ -75,6 +80,19 @@ pub spec fn Round.is_defense_of(self, last: Round) -> Bool {
   champion.name == last.packet.champion and champion.method == last.packet.method
 }
 
+// Whether each grower has her orders and swims by them, in the first season.
+pub spec fn Round.opens_under(self, orders: [Order]) -> Bool {
+  every each in @growers { each.has_heard(orders, none) and each.is_obedient() }
+}
+
+// The same for a later season, in which only the last champion is excused.
+pub spec fn Round.goes_on_under(self, orders: [Order], last: Round) -> Bool {
+  every lane, each in @growers {
+    each.has_heard(orders, if last.stays_on(lane) { last.growers[lane] } else { none })
+      and (each.is_obedient() or lane == last.winner)
+  }
+}
+
 // A grower who means to take another's light.
 pub data Pursuit { pursuer: Text, quarry: Text }
 
@@ -102,7 +120,7 @@ pub fn Contest.new(seed: Int) -> Contest {
 
 // This and `round_after` get only the orders that are given in the season that they play.
 pub fn Contest.first_round(edit self, orders: [Order] = []) -> Round {
-  claim result.number == 1
+  claim result.number == 1 and result.opens_under(orders)
 
   var growers = List<Grower>()
   for _ in 0..lanes {
@@ -125,6 +143,7 @@ pub fn Contest.round_after(
   proved require every pursuit in pursuits { pursuit.pursuer != last.packet.champion }
   claim result.number == last.number + 1
   claim result.is_defense_of(last)
+  claim result.goes_on_under(orders, last)
 
   // Nobody is replaced before her time.
   claim every lane, each in last.growers {
@@ -167,6 +186,10 @@ pub fn Contest.round_after(
 
 fn Contest.play(edit self, number: Int, take growers: List<Grower>) -> Round {
   proved require growers.size == lanes and number >= 1
+  proved require every each in growers {
+    if each.origin == :ordered { each.standing_orders is not none }
+  }
+
   claim result.number == number and result.growers == old growers
 
   climate = if @rng.chance(0.2) { Climate.fair } else { Climate.all[@rng.below(Climate.all.size)] }

@@ -65,6 +65,24 @@ pub fn Grower.adopt(edit self, method: Method, take origin: Origin, season: Int)
   @since = season
 }
 
+// Whether her standing orders are what a season's orders make them. `before` is herself in the
+// season before, or none if she's new.
+pub spec fn Grower.has_heard(self, orders: [Order], before: Grower?) -> Bool {
+  previous = before?.standing_orders
+  order = orders.first_where(each => each.grower == @name) else return @standing_orders == previous
+  kept = previous else before?.method else habits.tradition
+  @standing_orders is some(told)
+    and told.rising == (order.rising else kept.rising)
+    and told.route == (order.route else kept.route)
+    and told.nerve == (order.nerve else kept.nerve)
+    and told.depth == (order.depth else kept.depth)
+}
+
+// If she's under orders, she has their method, and didn't buy it or take it from a rival.
+pub spec fn Grower.is_obedient(self) -> Bool {
+  if @standing_orders is some(told) { @method == told and @origin == :ordered }
+}
+
 // Takes her order, if this season has one for her. A first order amends `swum`.
 pub fn Grower.take_order(edit self, orders: [Order], swum: Method) {
   order = orders.first_where(each => each.grower == @name) else return

@@ -46,8 +46,14 @@ pub type History {
   // A champion holds no grudge, which would take her off her own method.
   claim every each in @ledger.open { each.cause.under != @round.packet.champion }
 
+  // Nor does a grower under orders, who couldn't follow her rival.
+  claim every each in @ledger.open { not @round.has_under_orders(each.cause.under) }
+
 // A history of one season, with the orders that are given in it.
 pub fn History.new(seed: Int, orders: [Order] = []) -> History {
+  proved require every order in orders { order.season == 1 }
+  claim result.round.number == 1 and result.round.opens_under(orders)
+
   var contest = Contest(seed), archive = Archive()
   round = contest.first_round(orders)
   news = News { upset: upset.find(round), revival: archive.file(round) }
@@ -56,6 +62,10 @@ pub fn History.new(seed: Int, orders: [Order] = []) -> History {
 
 // Adds a season, with the orders that are given in it.
 pub fn History.advance(edit self, orders: [Order] = []) {
+  // No season is swum with any knowledge of a later order.
+  proved require every order in orders { order.season == @round.number + 1 }
+  claim @round.goes_on_under(orders, old @round)
+
   claim @archive.rounds == old @archive.rounds + [@round]
   claim @round.is_defense_of(old @round)
 

@@ -28,7 +28,12 @@ claim before chronicle.write_log(seed, _, _, _) {
   any cli.read<Options>(_, _, _, _, _) returned options { options.seed == seed }
 }
 
+// No output is begun until the orders have been read, and have passed their rehearsal.
+claim before io.save_or_print(_, _) { read_orders returned _ }
+
 fn read_orders(options: Options, seed: Int) -> Orders {
+  claim if succeeds and options.orders is not none { chronicle.rehearse returned _ }
+
   path = options.orders?.path() else return Orders()
   orders = Orders.parse(io.read_text(path))
   chronicle.rehearse(seed, options.seasons, orders)

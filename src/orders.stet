@@ -66,6 +66,9 @@ fn parse_order(line: Int, text: Str) -> Order {
 
 // Each season's orders, by grower.
 pub type Orders { seasons: Map<Int, Map<Text, Order>> = Map() }
+  claim every season, given in @seasons {
+    every name, order in given { order.season == season and order.grower == name }
+  }
 
 pub fn Orders.new() -> Orders { Orders {} }
 
@@ -96,6 +99,8 @@ pub fn Orders.given_by(self, last: Int) -> List<Order> {
 
 // The orders that are given in a season, as they come in the file.
 pub fn Orders.given_in(self, season: Int) -> List<Order> {
+  claim every order in result { order.season == season }
+
   given = @seasons.get(season) else return []
   given.values()
 }
