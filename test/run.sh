@@ -11,3 +11,15 @@ cmp printed saved
 "$PROGRAM" --seed 7 --seasons 2000 > long
 test "$(grep -c 'MASTIGIAS SEED CO' long)" = 2000
 if LC_ALL=C grep -n '.\{73\}\|[^ -~]' long; then exit 1; fi
+
+# A late order changes none of the history before it, however many orders lie beyond the end.
+champion=$(sed -n 's/.*as grown by \(.*[a-z0-9]\)  .*/\1/p' long | tail -n 1)
+{
+  seq 2001 202000 | sed 's/$/ Nobody Yet: Rise at eight./'
+  echo "2000 $champion: Lie in until ten."
+} > orders
+"$PROGRAM" --seed 7 --seasons 2000 --orders orders > ordered
+sed -n '/^SEASON 2000:/q; 4,$p' long > before
+sed -n '/^SEASON 2000:/q; 4,$p' ordered | cmp - before
+test "$(grep -c "^Under orders: $champion\." ordered)" = 1
+if LC_ALL=C grep -n '.\{73\}\|[^ -~]' ordered; then exit 1; fi
