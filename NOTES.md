@@ -5,6 +5,8 @@
   the chronicle is the one without orders, to the byte.
 - Should `--out` be allowed to replace the file of orders? The ticket doesn't list that refusal. For now
   it's refused, since the history couldn't be told again without them.
+- Should a report say "sold out" or "sold briskly" of a method whose growers were ordered to it, and
+  bought nothing? For now it may: those words go by how many swim by the method, as they always have.
 
 ## Rules that must always hold
 1. A packet's directions are the habits that its champion really swam by, and name no shadow that fell
