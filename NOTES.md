@@ -1,12 +1,10 @@
 # Notes
 
 ## Open questions
-- Should a file of orders that holds none still put "with orders" in the masthead? For now it doesn't:
-  the chronicle is the one without orders, to the byte.
-- Should `--out` be allowed to replace the file of orders? The ticket doesn't list that refusal. For now
-  it's refused, since the history couldn't be told again without them.
-- Should a report say "sold out" or "sold briskly" of a method whose growers were ordered to it, and
-  bought nothing? For now it may: those words go by how many swim by the method, as they always have.
+- Should an order keep a grower alive through earlier seasons that have no order for her? The ticket's
+  "no order to come" can be read so, but then an order for season 6 would undo a death that season 4 has
+  reported, against rule 10. For now an order keeps her for its own season alone. So she needs one for
+  each season past her time, unless she's defending a title, and one that comes after a gap is refused.
 
 ## Rules that must always hold
 1. A packet's directions are the habits that its champion really swam by, and name no shadow that fell
@@ -24,10 +22,13 @@
 9. A grower under orders swims by exactly those orders, except when she defends a title.
 10. An order never changes an earlier season's report, packet or log.
 11. A refused command prints nothing but its reason, and makes or changes no file.
+12. Nobody outlives her time, except for an order or a title.
+13. A grower is reported dead only when she's gone from the log for good.
 
 ## Other rules that a user would notice
 - There are always 36 growers, and a season is 28 days. A hatchling replaces each grower who dies,
-  after 6 to 12 seasons, but a champion always stays to defend her title with the same method.
+  after 6 to 12 seasons. But a champion always stays to defend her title with the same method, and any
+  grower stays for a season in which she's given an order.
 - A method has four habits: when to rise, which route to take, whether to brave the anemones, and how
   deep to swim. It's kept for a whole season. Everyone starts from the traditional one, and may change
   it before her first season.
@@ -39,7 +40,8 @@
 - A sting or a scorching costs the rest of that day and all of the next.
 - A tie goes to whoever comes first in the register, which is the order of the log.
 - A packet sells better after a wide win, and badly after a wet season. It's called a craze only if its
-  method gained growers, and has more than 8.
+  method gained growers, and has more than 8. "Sold out" and "sold briskly" go by how many swim by the
+  method, even if they were ordered to.
 - Advice is called sound if its followers average 90% of the promised yield.
 - A report blames the crowd alone only if shade cost the followers more than all else did. It
   says that a collapse was their own doing only if most of those above them swam by the same method.
@@ -48,7 +50,8 @@
   through the day that she was passed, both included. With none, she is "simply outgrown".
 - A grudge takes at least 24 hours in one rival's shade. Its holder follows that rival until she has
   returned as many hours, wins the contest, comes under orders, or one of them dies. At most two are
-  open at once. Season 1 starts none.
+  open at once. Season 1 starts none. Nor does one start if either party would need an order to see the
+  next season, whether or not she gets it (rule 10).
 - A champion is said to have taken up her method for a grudge only if it changed how she swam. If the
   grudge kept her from dropping the one that she had, she is said to have stuck to it.
 - A revival is a win by the exact method of an earlier packet, which nobody swam by for at least two
@@ -67,9 +70,15 @@
   has just died, that's reported instead.
 - If she wins, except when defending, she "only did as she was told".
 - An order that waits for a title defense is still her previous order, which her next one amends.
+- An order keeps its grower alive for its season, even if it's her first. One that only stands, or has
+  waited, doesn't. She keeps her place in the register, and a grudge against her goes on.
+- No hatchling is born or named for her place until she goes. The name goes to the next one to hatch
+  anywhere, who takes any order in that name. Until then, such an order is refused.
 - Each report ends with a paragraph for each grower under orders, in the register's order. It says that
-  her order waits only if she swam otherwise. In the first season without her, it says that she has died,
-  and comes just before any for the hatchling who took her place.
+  her order waits only if she swam otherwise. It ends "She is living on borrowed time." if she's past her
+  time and isn't defending a title. In the first season without her, it says that she has died, and comes
+  just before any for the hatchling who took her place.
+- A file with no orders gives the plain chronicle, without "with orders" in the masthead.
 - Names and directions have to match in case, and a direction needs its period. Tabs count as spaces.
   The file is UTF-8, and may have CR LF line ends and a byte-order mark.
 - A refusal names one line: the first that's badly written or repeats a grower and season, or else the
