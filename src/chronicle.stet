@@ -58,8 +58,9 @@ pub fn rehearse(seed: Int, seasons: Seasons?, orders: Orders) uses nothing {
     }
 
     // No name is given twice, so there's no need to swim on to an order for the dead.
+    next_orders = orders.given_in(round.number + 1)
     for lane, each in round.growers {
-      if round.stays_on(lane) { continue }
+      if round.stays_on(lane, next_orders) { continue }
       own = by_grower.get(each.name) else continue
       order = own.first_where(order => order.season > round.number) else continue
       fail order.refusal("{each.name} has died, and her last season was {round.number}")

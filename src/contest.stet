@@ -69,9 +69,15 @@ pub fn Round.lanes_using(self, method: habits.Method) -> List<Int> {
   all_lanes().filter(lane => @growers[lane].method == method)
 }
 
-// Whether a grower swims next season. A champion always stays on to defend her title.
-pub fn Round.stays_on(self, lane: Int) -> Bool {
+// Whether a grower needs no order to swim next season. A champion always stays to defend her title.
+pub fn Round.is_sure_to_stay(self, lane: Int) -> Bool {
   @growers[lane].last_season > @number or lane == @winner
+}
+
+// Whether she does swim next season, given its orders. A later order can't keep her, since that
+// would change the seasons before it.
+pub fn Round.stays_on(self, lane: Int, orders: [Order]) -> Bool {
+  @is_sure_to_stay(lane) or orders.any(order => order.grower == @growers[lane].name)
 }
 
 // Whether the last champion is still in her lane, and swims by her own packet.
@@ -88,7 +94,7 @@ pub spec fn Round.opens_under(self, orders: [Order]) -> Bool {
 // The same for a later season, in which only the last champion is excused.
 pub spec fn Round.goes_on_under(self, orders: [Order], last: Round) -> Bool {
   every lane, each in @growers {
-    each.has_heard(orders, if last.stays_on(lane) { last.growers[lane] } else { none })
+    each.has_heard(orders, if last.stays_on(lane, orders) { last.growers[lane] } else { none })
       and (each.is_obedient() or lane == last.winner)
   }
 }
@@ -164,7 +170,7 @@ pub fn Contest.round_after(
   var growers = copy last.growers
   for lane, edit each in growers {
     var harvest = last.harvest(lane)
-    if not last.stays_on(lane) {
+    if not last.stays_on(lane, orders) {
       each = grower.hatch(@registry.name_grower(), number, edit @rng)
       harvest = 0
     }

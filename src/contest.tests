@@ -14,3 +14,25 @@ test "growers keep their lanes until they retire, and a champion defends her tit
     last = round
   }
 }
+
+test "an order keeps a grower in her lane for its season, and no hatchling is named for it" (
+  seed: Int,
+  chosen: List<u64>,
+) {
+  var contest = Contest(seed)
+  var last = contest.first_round()
+  for lanes_chosen in chosen.first_items(6) {
+    orders = all_lanes()
+      .filter(lane => (lanes_chosen >> lane) & 1 == 1)
+      .map(lane => Order { line: 1, season: last.number + 1, grower: last.growers[lane].name })
+    var registry = copy contest.registry
+    round = contest.round_after(last, [], [], orders)
+    for lane, before in last.growers {
+      is_ordered = (lanes_chosen >> lane) & 1 == 1
+      stays = before.last_season >= round.number or lane == last.winner or is_ordered
+      expect round.growers[lane].name == if stays { before.name } else { registry.name_grower() }
+    }
+
+    last = round
+  }
+}

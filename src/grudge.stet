@@ -148,13 +148,14 @@ fn betrayal(last: Round, round: Round) -> Shading? {
   shadings.max_by(each => each.hours).map(worst => copy worst)
 }
 
-// Nobody is party to two grudges at once, or starts one that either of them won't live to see.
-// Neither a champion nor a grower under orders starts one.
+// Nobody is party to two grudges at once, or starts one that either of them may not live to see.
+// Next season's orders have no say in that, or they would change this season's report. Neither a
+// champion nor a grower under orders starts one.
 fn Ledger.has_room_for(self, cause: Shading, round: Round) -> Bool {
   is_free = [cause.over, cause.under].all(name => {
     lane = round.lane_of(name) else panic("a new grievance is between this round's growers")
     is_busy = @open.any(grudge => grudge.cause.over == name or grudge.cause.under == name)
-    round.stays_on(lane) and not is_busy
+    round.is_sure_to_stay(lane) and not is_busy
   })
 
   may_resent = cause.under != round.packet.champion and not round.has_under_orders(cause.under)

@@ -17,10 +17,12 @@ pub data News {
   past_orders: Map<Int, Text> = Map(),
 }
 
-fn past_orders(last: Round) -> Map<Int, Text> {
+fn past_orders(last: Round, round: Round) -> Map<Int, Text> {
   var dead = Map<Int, Text>()
   for lane, each in last.growers {
-    if each.standing_orders is not none and not last.stays_on(lane) { dead[lane] = each.name }
+    if each.standing_orders is not none and round.lane_of(each.name) is none {
+      dead[lane] = each.name
+    }
   }
 
   dead
@@ -81,7 +83,7 @@ pub fn History.advance(edit self, orders: [Order] = []) {
     upset: upset.find(next),
     grudges,
     revival,
-    past_orders: past_orders(@round),
+    past_orders: past_orders(@round, next),
   }
 
   @round = next

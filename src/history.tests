@@ -52,7 +52,8 @@ test "a betrayal goes untold only if there's no room for its grudge" (seed: Int)
     nursed = news.filter(each => each.turn == :nursed).map(each => copy each.grudge.cause)
     are_free = [worst, last.winner].all(lane => {
       name = round.growers[lane].name
-      round.stays_on(lane) and nursed.all(cause => cause.over != name and cause.under != name)
+      round.is_sure_to_stay(lane)
+        and nursed.all(cause => cause.over != name and cause.under != name)
     })
 
     if most_hours >= 24 and are_free and nursed.size < 2 and round.winner != last.winner {
@@ -245,4 +246,40 @@ test "when everyone comes under orders, each grudge is dropped unless a death ha
   }
 
   expect dead_rivals > 0
+}
+
+// Every grower of the latest season is told to rise at eight in the next.
+fn History.orders_for_all(self) -> List<Order> {
+  @round.growers.map(each => {
+    Order { line: 1, season: @round.number + 1, grower: each.name, rising: :steady }
+  })
+}
+
+test "a grudge goes on against a grower who is kept alive, and one that she holds is dropped" {
+  var holders = 0, enemies = 0
+  for seed in 1..=4 {
+    var free = History(seed)
+    for _ in 2..=20 {
+      last = copy free
+      free.advance()
+      for at, Development { grudge, turn } in free.news.grudges {
+        :buried(name) = turn else continue
+        (holder, enemy) = (grudge.cause.under, grudge.cause.over)
+        if [holder, enemy].all(party => free.round.lane_of(party) is none) { continue }
+        var history = copy last
+        history.advance(last.orders_for_all().filter(order => order.grower == name))
+        if name == holder {
+          expect history.news.grudges[at].turn == :dropped
+          holders += 1
+        } else {
+          expect history.news.grudges[at].turn is :nursed | :repaid(_) | :forgiven
+          expect history.method_of(holder)
+            == habits.Method { ..history.method_of(enemy), depth: :surface }
+          enemies += 1
+        }
+      }
+    }
+  }
+
+  expect holders > 0 and enemies > 0
 }

@@ -179,12 +179,13 @@ test "a badly written order is refused by its line, even beyond the last season"
   })
 }
 
-// Jemima's last season is 3, and Winifred hatches in season 4.
+// Jemima's last season is 3, and Winifred hatches in season 4. An order for season 5 comes too late
+// to keep Jemima, since it would have to change season 4.
 test "an order for a grower who isn't in the lake is refused before anything is written"
     with scenarios {
   with_tool(() => {
     (order, reason) = each(
-      ("4 Jemima Eddy", "Jemima Eddy has died, and her last season was 3"),
+      ("5 Jemima Eddy", "Jemima Eddy has died, and her last season was 3"),
       ("9223372036854775807 Jemima Eddy", "Jemima Eddy has died, and her last season was 3"),
       ("3 Winifred Osmose", "Winifred Osmose isn't in the lake in season 3"),
       ("2 Jemima", "Jemima isn't in the lake in season 2"),
@@ -199,9 +200,9 @@ test "an order for a grower who isn't in the lake is refused before anything is 
 test "an order beyond the last season may be for anyone" with scenarios {
   with_tool(() => {
     history =
-      printed_with("4 {each("Jemima Eddy", "Nobody Yet")}: Rise at eight.", "--seed 11 --seasons 3")
-    expect seasons_in(history) == seasons_in(printed("--seed 11 --seasons 3"))
-    expect refusal_of("--seed 11 --seasons 4 --orders orders.txt").contains("line 1")
+      printed_with("5 {each("Jemima Eddy", "Nobody Yet")}: Rise at eight.", "--seed 11 --seasons 4")
+    expect seasons_in(history) == seasons_in(printed("--seed 11 --seasons 4"))
+    expect refusal_of("--seed 11 --seasons 5 --orders orders.txt").contains("line 1")
   })
 }
 
@@ -209,8 +210,37 @@ test "an order beyond the last season may be for anyone" with scenarios {
 test "orders decide who is in the lake for later ones" with scenarios {
   with_tool(() => {
     orders =
-      "4 Jemima Eddy: Rise at eight.\n3 Jemima Eddy: Lie in until ten. Hug the eastern shore."
-    expect printed_with(orders, "--seed 11 --seasons 5").contains("Past all orders: Jemima Eddy")
+      "5 Jemima Eddy: Rise at eight.\n3 Jemima Eddy: Lie in until ten. Hug the eastern shore."
+    expect printed_with(orders, "--seed 11 --seasons 6").contains("Past all orders: Jemima Eddy")
+  })
+}
+
+test "an order keeps a grower in the log for its season, and changes no earlier one"
+    with scenarios {
+  with_tool(() => {
+    log = printed_with("4 Jemima Eddy: Rise at eight.", "--seed 11 --seasons 5 --log")
+    expect log.starts_with(printed("--seed 11 --seasons 3 --log"))
+    expect log.lines().last_where(row => row.contains("Jemima Eddy"))?.cut('\t').0 == "4"
+    history = printed("--seed 11 --seasons 5 --orders orders.txt")
+    expect seasons_in(history).starts_with(seasons_in(printed("--seed 11 --seasons 3")))
+  })
+}
+
+test "an order after a gap is refused, even if she was kept before it" with scenarios {
+  with_tool(() => {
+    write_file("orders.txt", "6 Jemima Eddy: Rise at eight.\n4 Jemima Eddy: Rise at eight.\n")
+    expect refusal_of("--seed 11 --orders orders.txt")
+      == "growers: line 1: Jemima Eddy has died, and her last season was 4\n"
+  })
+}
+
+test "an order for the hatchling who would have replaced a kept grower is refused" with scenarios {
+  with_tool(() => {
+    order = "3 Prudence Sunderland: Lie in until ten.\n"
+    expect printed_with(order, "--seed 12 --seasons 3").contains("Under orders: Prudence")
+    write_file("orders.txt", "3 Maud Glimmer: Rise before dawn.\n{order}")
+    expect refusal_of("--seed 12 --seasons 3 --orders orders.txt")
+      == "growers: line 2: Prudence Sunderland isn't in the lake in season 3\n"
   })
 }
 

@@ -83,6 +83,13 @@ test "a death is told once" {
   expect on_orders(file, each(2, 5)).is_empty()
 }
 
+test "a death is told in the first season that she's really gone" {
+  file = "3 Jemima Eddy: Rise before dawn.\n4 Jemima Eddy: Rise at eight."
+  expect on_orders(file, 4).map(each => copy each.cut('.').0) == ["Under orders: Jemima Eddy"]
+  expect on_orders(file, 5) == ["Past all orders: Jemima Eddy has died."]
+  expect on_orders(file, 6).is_empty()
+}
+
 test "the living and the dead come in the register's order, and a hatchling after her forerunner" {
   var history = History(11), file = "", expected = List<Text>()
   for _ in 2..=3 { history.advance() }
