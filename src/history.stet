@@ -13,8 +13,15 @@ pub data News {
   grudges: List<Development> = [],
   revival: Revival?,
 
+  // The lanes of the growers who owe this season to an order.
+  on_borrowed_time: List<Int> = [],
+
   // The growers under orders who have died since last season, by the lanes that they had.
   past_orders: Map<Int, Text> = Map(),
+}
+
+fn on_borrowed_time(last: Round, orders: [Order]) -> List<Int> {
+  contest.all_lanes().filter(lane => last.stays_on(lane, orders) and not last.is_sure_to_stay(lane))
 }
 
 fn past_orders(last: Round, round: Round) -> Map<Int, Text> {
@@ -83,6 +90,7 @@ pub fn History.advance(edit self, orders: [Order] = []) {
     upset: upset.find(next),
     grudges,
     revival,
+    on_borrowed_time: on_borrowed_time(@round, orders),
     past_orders: past_orders(@round, next),
   }
 

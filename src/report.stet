@@ -342,15 +342,22 @@ fn grudge_story(news: Development, edit notes: Footnotes, edit speaker: Voice) -
 }
 
 // The paragraph on a lane's grower, if she's under orders.
-fn orders_story(round: Round, lane: Int) -> Text? {
+fn orders_story(round: Round, news: News, lane: Int) -> Text? {
   grower = round.growers[lane]
   ordered = try grower.standing_orders
   swum = round.season.diaries[lane].method
   place = ordinal(round.season.place_of(lane))
   unshaded = round.season.unshaded_harvest(lane).with_commas()
-  excuse = if swum == ordered { "" } else { " Her order waits while she defends her title." }
+  remark = if swum != ordered {
+    " Her order waits while she defends her title."
+  } else if news.on_borrowed_time.has(lane) {
+    " She is living on borrowed time."
+  } else {
+    ""
+  }
+
   "Under orders: {grower.name}. {swum.directions()} She came {place} with "
-    + "{round.harvest(lane).with_commas()} grains, and unshaded would have had {unshaded}.{excuse}"
+    + "{round.harvest(lane).with_commas()} grains, and unshaded would have had {unshaded}.{remark}"
 }
 
 fn headline(round: Round, news: News, edit speaker: Voice) -> Text {
@@ -402,7 +409,7 @@ pub fn typed(round: Round, news: News, edit speaker: Voice) -> Text {
       blocks.push(paragraph("Past all orders: {name} has died."))
     }
 
-    if orders_story(round, lane) is some(told) { blocks.push(paragraph(told)) }
+    if orders_story(round, news, lane) is some(told) { blocks.push(paragraph(told)) }
   }
 
   if not notes.notes.is_empty() { blocks.push(notes.typed()) }

@@ -77,6 +77,27 @@ test "an order is said to wait only if the champion swam otherwise" {
     == ["{swum} Her order waits while she defends her title."]
 }
 
+fn is_on_borrowed_time(file: Str, season: Int) -> Bool {
+  [told] = on_orders(file, season) else panic("one grower is under orders")
+  told.ends_with(". She is living on borrowed time.")
+}
+
+test "she is living on borrowed time in each season that she owes to an order, even her first" {
+  file =
+    "3 Jemima Eddy: Rise before dawn.\n4 Jemima Eddy: Rise at eight.\n5 Jemima Eddy: Rise at eight."
+  expect [3, 4, 5].map(season => is_on_borrowed_time(file, season)) == [false, true, true]
+  expect is_on_borrowed_time("4 Jemima Eddy: Rise at eight.", 4)
+}
+
+// Jemima wins season 3, which would have been her last.
+test "she isn't living on borrowed time while she defends a title, whether or not her order waits" {
+  file = "3 Jemima Eddy: Lie in until ten. Hug the eastern shore.\n"
+    + each("", "4 Jemima Eddy: Lie in until ten.", "4 Jemima Eddy: Rise at eight.")
+  expect not is_on_borrowed_time(file, 4)
+  expect on_orders(file, 5) == ["Past all orders: Jemima Eddy has died."]
+  expect is_on_borrowed_time("{file}\n5 Jemima Eddy: Rise at eight.", 5)
+}
+
 test "a death is told once" {
   file = "3 Jemima Eddy: Rise before dawn."
   expect on_orders(file, 4) == ["Past all orders: Jemima Eddy has died."]

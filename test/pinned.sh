@@ -49,4 +49,18 @@ pin 2670342486/6003 '--seed 11 --seasons 2 --orders orders.txt' \
   '2 Queenie Noonan: Rise at eight. Chase the sun east, then west. Shun the anemones. Ride the surface.\n9 Nobody Yet: Rise at eight.\n'
 pin 3858728307/12355 '--seed 11 --seasons 4 --orders orders.txt' \
   '3 Jemima Eddy: Rise before dawn.\n'
+
+# In these, an order keeps a grower alive.
+pin 2602081597/12278 '--seed 11 --seasons 4 --orders orders.txt' \
+  '3 Jemima Eddy: Rise before dawn.\n4 Jemima Eddy: Rise at eight.\n'
+pin 1552482544/14594 '--seed 11 --seasons 5 --orders orders.txt' \
+  '3 Mabel Parasol: Lie in until ten. Hug the eastern shore.\n5 Mabel Parasol: Rise before dawn.\n'
+pin 3681861237/18733 '--seed 11 --seasons 6 --orders orders.txt' \
+  '5 Jemima Eddy: Plant one fathom deep.\n3 Jemima Eddy: Rise before dawn.\n4 Jemima Eddy: Rise at eight.\n'
+pin 2121617094/11910 '--seed 6 --seasons 4 --orders orders.txt' \
+  '4 Ursula Dimple: Rise before dawn.\n'
+pin 3472419680/14435 '--seed 13 --seasons 5 --orders orders.txt' \
+  '3 Verna Sunderland: Rise at eight. Hold the middle of the lake. Shun the anemones. Ride the surface.\n4 Verna Sunderland: Lie in until ten.\n'
+pin 3125909426/11054 '--seed 12 --seasons 4 --orders orders.txt' \
+  '3 Maud Glimmer: Rise before dawn.\n4 Queenie Frill: Hug the western shadow.\n'
 exit $status

@@ -166,6 +166,9 @@ PROSE = [
     *when(lambda season, name, *_: name == season.last.champion,
           "Under orders: NAME. METHOD. She came NTH with N grains, and unshaded would have had N. "
           "Her order waits while she defends her title."),
+    *when(lambda season, name, *_: name in season.ordered and name != season.last.champion,
+          "Under orders: NAME. METHOD. She came NTH with N grains, and unshaded would have had N. "
+          "She is living on borrowed time."),
     *when(lambda season, name, *_: name in season.ordered,
           "Under orders: NAME. METHOD. She came NTH with N grains, and unshaded would have had N."),
 ]
@@ -180,14 +183,17 @@ def run(seed, *options):
 
 
 def give_orders(seed):
-    """Sends some of season 3's growers one way, from a few of them to the whole lake. Returns their names."""
+    """Sends some of season 3's growers one way, from a few of them to the whole lake. Returns their names.
+
+    In every other lake the order is given again in season 4, which keeps any whose time is up.
+    """
     rng = random.Random(seed)
     register = re.findall(r"^3\t1\t10\t\w+\t([^\t]+)", run(seed, "--seasons", "3", "--log"), re.M)
     names = rng.sample(register, rng.choice([3, 18, 36]))
     order = rng.choice(["Lie in until ten.", "Hold the middle of the lake.", "Ignore the anemones.",
                         "Rise before dawn. Hug the eastern shadow. Shun the anemones. Plant one fathom deep."])
     with open("orders.txt", "w") as file:
-        file.writelines(f"3 {name}: {order}\n" for name in names)
+        file.writelines(f"{season} {name}: {order}\n" for name in names for season in range(3, 4 + seed % 2))
     return names
 
 
