@@ -433,7 +433,7 @@ def advance(grudge, growers, ordered):
     return "forgiven" if grudge.holder == standings(growers)[0] else "nursed", grudge
 
 
-def check_ledger(was_open, report, season, log, ordered):
+def check_ledger(was_open, report, season, log, ordered, kept):
     """Every open grudge takes the turn that the log gives it, and at most one is born. Returns the open ones."""
     growers, last = log[season], log.get(season - 1)
     champion, runner_up = standings(growers)[:2]
@@ -442,6 +442,10 @@ def check_ledger(was_open, report, season, log, ordered):
         turn, grudge = advance(grudge, growers, ordered)
         assert is_told(turn, grudge, report), (turn, grudge, report)
         seen[turn] += 1
+        if (season, grudge.holder) in kept:
+            seen["kept holder"] += 1
+        if (season, grudge.enemy) in kept:
+            seen["kept enemy"] += 1
         if turn == "nursed":
             still_open.append(grudge)
         if turn == "repaid" and grudge.motive == "robbed":
@@ -451,9 +455,9 @@ def check_ledger(was_open, report, season, log, ordered):
         grievances += [("betrayed", author, name) for name in followers_of(habits(last[author]), growers)
                        if name not in ordered and (name not in last or habits(last[name]) != habits(last[author]))]
 
-    # The log of the last season doesn't show who will live to see another.
-    survivors = log.get(season + 1, growers)
-    free = set(survivors) - {name for grudge in still_open for name in (grudge.holder, grudge.enemy)}
+    # The log of the last season doesn't show who will live to see another. Those who need an order don't count.
+    survivors = {name for name in log.get(season + 1, growers) if (season + 1, name) not in kept}
+    free = survivors - {name for grudge in still_open for name in (grudge.holder, grudge.enemy)}
     possible = [Grudge(motive, holder, enemy, season, hours, 0) for motive, holder, enemy in grievances
                 if len(still_open) < 2 and {holder, enemy} <= free and holder != champion and holder not in ordered
                 and (hours := len(shaded_hours(growers, enemy, holder))) >= 24]
@@ -468,8 +472,8 @@ def check_ledger(was_open, report, season, log, ordered):
     return still_open + born
 
 
-def check_lives(log):
-    """A hatchling lives 6 to 12 seasons, and more only to defend a title. The dead don't return."""
+def check_lives(log, kept):
+    """A hatchling lives 6 to 12 seasons, and more only for a title or an order. The dead don't return."""
     lives = collections.defaultdict(list)
     for season, growers in log.items():
         for name in growers:
@@ -477,9 +481,10 @@ def check_lives(log):
     champions = {season: standings(growers)[0] for season, growers in log.items()}
     for name, seasons in lives.items():
         assert seasons == list(range(seasons[0], seasons[-1] + 1)), name
-        assert all(champions[season - 1] == name for season in seasons[12:]), name
+        own_time = min([12, *(at for at, season in enumerate(seasons) if (season, name) in kept)])
+        assert all(champions[season - 1] == name or (season, name) in kept for season in seasons[own_time:]), name
         if seasons[-1] < len(log):
-            assert champions[seasons[-1]] != name and (seasons[0] == 1 or len(seasons) >= 6), name
+            assert champions[seasons[-1]] != name and (seasons[0] == 1 or len(seasons[:own_time]) >= 6), name
             seen["death"] += 1
 
 
@@ -611,8 +616,11 @@ def check_headline(headline, packet, packets, log):
         assert headline == f"{packet.champion} takes the prize".upper() or last.variety in headline, headline
 
 
-def audit(options, orders=()):
-    """`orders` has the season and grower of each order that the options give. Returns the reports and the log."""
+def audit(options, orders=(), kept=()):
+    """Returns the reports and the log.
+
+    `orders` has the season and grower of each order that the options give, and `kept` of each that keeps her alive.
+    """
     chronicle, log = run(*options), read_log(options)
     packets = read_packets(chronicle)
     reports = read_reports(chronicle)
@@ -621,7 +629,7 @@ def audit(options, orders=()):
     shortest = max([6, *(season for season, _ in orders)])
     revivals = [season for season, report in reports.items() if "word for word" in report.prose and season >= shortest]
     assert revivals == [len(reports)], "the story ends on the first revival from season 6 and the last order on"
-    check_lives(log)
+    check_lives(log, kept)
     weather, grudges = {}, {0: []}
     for season, packet in packets.items():
         check_log(log[season])
@@ -634,7 +642,7 @@ def audit(options, orders=()):
         check_win(prose, packet, log[season])
         check_upset(prose, notes, packet, log)
         check_grudges(prose, notes, season, log)
-        grudges[season] = check_ledger(grudges[season - 1], report, season, log, ordered)
+        grudges[season] = check_ledger(grudges[season - 1], report, season, log, ordered, kept)
         check_story(prose, packet, packets, grudges, log, ordered)
         check_revival(prose, notes, packet, packets, log)
         check_headline(report.headline, packet, packets, log)

@@ -5,12 +5,16 @@ It has its own model of what the orders come to, and runs all of audit.py's chec
 """
 import random
 import re
+import subprocess
 import sys
 
 sys.dont_write_bytecode = True
 from audit import NAME, TRADITION, audit, habits, harvest, read_reports, run, seen, standings, unshaded
 
 SEEDS = range(16)
+
+# Random orders seldom keep a party to a grudge alive. These lakes have such deaths, and get no other orders.
+GRUDGE_SEEDS = [37, 58, 67, 71, 168, 170]
 HABITS = [
     ["Rise before dawn.", "Rise at eight.", "Lie in until ten."],
     ["Chase the sun east, then west.", "Turn your back on the sun.", "Hold the middle of the lake.",
@@ -26,9 +30,27 @@ def by_habit(directions):
             for each in words if each in directions}
 
 
+def register_of(season, log):
+    return re.findall(rf"^{season}\t1\t10\t\w+\t([^\t]+)", log[log.index(f"\n{season}\t"):], re.M)
+
+
+def check_refused(options, season, name):
+    """One more order, for a grower who won't be in the lake, is refused by its line."""
+    with open("orders.txt", "a+") as file:
+        file.write(f"{season} {name}: Rise at eight.\n")
+        file.seek(0)
+        line = len(file.readlines())
+    try:
+        run(*options, "--seasons", season)
+    except subprocess.CalledProcessError as refusal:
+        assert (refusal.returncode, refusal.stdout) == (2, "") and f"line {line}: {name} " in refusal.stderr, refusal
+    else:
+        raise AssertionError(f"an order for {name} in season {season} was taken")
+
+
 def play(seed, options):
-    """Writes orders.txt, and returns the directions of each order by its season and grower."""
-    rng, orders, told = random.Random(seed), {}, ("", "")
+    """Writes orders.txt. Returns each order's directions by its season and grower, and which orders keep her alive."""
+    rng, orders, kept, told, last = random.Random(seed), {}, set(), ("", ""), []
 
     def write():
         lines = [f"{season} {name}: {directions}\n" for (season, name), directions in orders.items()]
@@ -36,27 +58,52 @@ def play(seed, options):
             file.writelines(rng.sample(lines, len(lines)))
 
     def tell(seasons):
+        write()
         chronicle = run(*options, "--seasons", seasons).split("THE BACK CATALOG")[0]
         return chronicle[chronicle.index("SEASON 1"):], run(*options, "--seasons", seasons, "--log")
 
-    write()
+    def some_directions():
+        return " ".join(map(rng.choice, rng.sample(HABITS, rng.randint(1, 4))))
+
     for season in range(1, 11):
         chronicle, log = tell(season)
-        register = dict.fromkeys(re.findall(rf"^{season}\t1\t10\t\w+\t([^\t]+)", log[len(told[1]):], re.M))
+        register = register_of(season, log)
 
-        # Champions and those with grudges are in the news. Now and then, the whole lake gets one order.
-        newsworthy = re.findall(NAME, read_reports(chronicle)[season].prose)
+        # Champions and those with grudges are in the news.
+        prose = read_reports(chronicle)[season].prose
+        newsworthy = re.findall(NAME, prose)
+
+        # Those who are missing before this season has any orders are past their time. Some are kept, in their own
+        # places, and the other places go to the first of the hatchlings.
+        hatchlings = [name for name in register if name not in last]
+        for name in last:
+            chance = (0.6 if name in newsworthy else 0.15) if seed in SEEDS else 0
+            if name not in register and (f"{name} has died, " in prose or rng.random() < chance):
+                orders[season, name] = some_directions()
+                kept.add((season, name))
+        stayers = {name for name in last if name in register or (season, name) in kept}
+        register = [name if name in stayers else hatchlings.pop(0) for name in last or register]
+
+        # Now and then, the whole lake gets one order.
         packet = " ".join(map(rng.choice, HABITS))
         is_decree = rng.random() < 0.03
-        for name in register:
+        for name in register if seed in SEEDS else []:
             if is_decree:
                 orders[season, name] = packet
             elif rng.random() < (0.25 if name in newsworthy else 0.03):
-                orders[season, name] = " ".join(map(rng.choice, rng.sample(HABITS, rng.randint(1, 4))))
-        write()
+                orders[season, name] = some_directions()
         before, told = told, tell(season)
         assert told[0].startswith(before[0]) and told[1].startswith(before[1]), "an order changed an earlier season"
-    return orders
+        assert register_of(season, told[1]) == register, season
+
+        dead = [name for name in last if name not in register]
+        for kind, when, names in [("unborn", season, hatchlings), ("too late", season + 1, dead)]:
+            if names:
+                check_refused(options, when, rng.choice(names))
+                seen[f"refused: {kind}"] += 1
+                write()
+        last = register
+    return orders, kept
 
 
 def paragraph_on(name, growers):
@@ -66,7 +113,7 @@ def paragraph_on(name, growers):
             f"and unshaded would have had {unshaded(rows):,}.")
 
 
-def check_orders(orders, reports, log):
+def check_orders(orders, kept, reports, log):
     standing = {}
     for season, growers in log.items():
         last, paragraphs = log.get(season - 1, {}), []
@@ -87,20 +134,26 @@ def check_orders(orders, reports, log):
                 seen["defends as ordered" if obeys else "order waits"] += 1
             else:
                 assert obeys, (season, name)
-            paragraphs.append(paragraph_on(name, growers) + ("" if obeys else " Her order waits while she defends her title."))
+            remark = "" if obeys else " Her order waits while she defends her title."
+            if (season, name) in kept:
+                remark += " She is living on borrowed time."
+                seen["kept again" if (season - 1, name) in kept else f"kept: {kind}"] += 1
+            paragraphs.append(paragraph_on(name, growers) + remark)
         told = [" ".join(block.split()) for block in reports[season].text.strip().split("\n\n")]
         assert told[len(told) - len(paragraphs):] == paragraphs, (paragraphs, told)
         assert reports[season].prose.count(" orders: ") == len(paragraphs), told
 
 
-for seed in SEEDS:
+for seed in [*SEEDS, *GRUDGE_SEEDS]:
     print("seed", seed, end=" ")
     options = ["--seed", seed, "--orders", "orders.txt"]
-    orders = play(seed, options)
-    check_orders(orders, *audit(options, orders))
+    orders, kept = play(seed, options)
+    check_orders(orders, kept, *audit(options, orders, kept))
 
 # A check that never ran has shown nothing.
 print(seen)
 for kind in ["order: new", "order: first", "order: amended", "order waits", "defends as ordered", "past orders",
-             "story: ordered", "dropped", "nursed", "repaid", "robbed", "betrayed", "upset", "revival"]:
+             "story: ordered", "dropped", "nursed", "repaid", "robbed", "betrayed", "upset", "revival",
+             "kept: first", "kept: amended", "kept again", "kept holder", "kept enemy", "refused: unborn",
+             "refused: too late"]:
     assert seen[kind] >= 5, kind
