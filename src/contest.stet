@@ -99,6 +99,26 @@ pub spec fn Round.goes_on_under(self, orders: [Order], last: Round) -> Bool {
   }
 }
 
+// Whether everyone who has time left, a title or one of this season's orders is still in her lane,
+// with her time as it was.
+pub spec fn Round.keeps_the_living(self, orders: [Order], last: Round) -> Bool {
+  every lane, each in last.growers {
+    if each.last_season >= @number or lane == last.winner or each.is_named_in(orders) {
+      @growers[lane].name == each.name and @growers[lane].last_season == each.last_season
+    }
+  }
+}
+
+// Whether everyone who is past her time has a title or one of this season's orders. It isn't enough
+// that she has standing orders.
+pub spec fn Round.has_no_overstayer(self, orders: [Order], last: Round) -> Bool {
+  every lane, each in @growers {
+    if each.last_season < @number {
+      lane == last.winner or last.growers[lane].is_named_in(orders)
+    }
+  }
+}
+
 // A grower who means to take another's light.
 pub data Pursuit { pursuer: Text, quarry: Text }
 
@@ -150,13 +170,7 @@ pub fn Contest.round_after(
   claim result.number == last.number + 1
   claim result.is_defense_of(last)
   claim result.goes_on_under(orders, last)
-
-  // Nobody is replaced before her time.
-  claim every lane, each in last.growers {
-    if each.last_season > last.number or lane == last.winner {
-      result.growers[lane].name == each.name
-    }
-  }
+  claim result.keeps_the_living(orders, last) and result.has_no_overstayer(orders, last)
 
   number = last.number + 1
   runner_up = last.harvest(last.runner_up())

@@ -65,6 +65,10 @@ pub fn Grower.adopt(edit self, method: Method, take origin: Origin, season: Int)
   @since = season
 }
 
+pub spec fn Grower.is_named_in(self, orders: [Order]) -> Bool {
+  any order in orders { order.grower == @name }
+}
+
 // Whether her standing orders are what a season's orders make them. `before` is herself in the
 // season before, or none if she's new.
 pub spec fn Grower.has_heard(self, orders: [Order], before: Grower?) -> Bool {

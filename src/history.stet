@@ -20,11 +20,33 @@ pub data News {
   past_orders: Map<Int, Text> = Map(),
 }
 
+// Whether these are the lanes of just those who are past their time, and aren't defending a title.
+spec fn is_borrowed_by(lanes: [Int], last: Round, round: Round) -> Bool {
+  every lane, each in round.growers {
+    lanes.has(lane) == (each.last_season < round.number and lane != last.winner)
+  }
+}
+
 fn on_borrowed_time(last: Round, orders: [Order]) -> List<Int> {
+  claim every lane in 0..contest.lanes {
+    result.has(lane) == (last.stays_on(lane, orders) and not last.is_sure_to_stay(lane))
+  }
+
   contest.all_lanes().filter(lane => last.stays_on(lane, orders) and not last.is_sure_to_stay(lane))
 }
 
+// Whether none of the dead is still in the lake, and everyone under orders who has gone is one.
+spec fn are_past_orders(dead: Map<Int, Text>, last: Round, round: Round) -> Bool {
+  (every _, name in dead { round.lane_of(name) is none }) and every lane, each in last.growers {
+    if each.standing_orders is not none and round.lane_of(each.name) is none {
+      dead.get(lane) == each.name
+    }
+  }
+}
+
 fn past_orders(last: Round, round: Round) -> Map<Int, Text> {
+  claim are_past_orders(result, last, round)
+
   var dead = Map<Int, Text>()
   for lane, each in last.growers {
     if each.standing_orders is not none and round.lane_of(each.name) is none {
@@ -74,6 +96,9 @@ pub fn History.advance(edit self, orders: [Order] = []) {
   // No season is swum with any knowledge of a later order.
   proved require every order in orders { order.season == @round.number + 1 }
   claim @round.goes_on_under(orders, old @round)
+  claim @round.keeps_the_living(orders, old @round) and @round.has_no_overstayer(orders, old @round)
+  claim is_borrowed_by(@news.on_borrowed_time, old @round, @round)
+  claim are_past_orders(@news.past_orders, old @round, @round)
 
   claim @archive.rounds == old @archive.rounds + [@round]
   claim @round.is_defense_of(old @round)
