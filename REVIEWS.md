@@ -50,3 +50,57 @@ The orders here are for `--seed 11`.
 - `--out` naming the orders through a soft or hard link, and naming a link, a folder or a missing
   folder. A full standard output. Ctrl-C during a save keeps the old file, but leaves a hidden
   `.saving~` file beside it.
+
+## 2027-01-06, a second review, at 1b4221e
+This one looked where the first didn't. It found one more small bug in the wording, and no wrong figure or
+panic. The code hasn't changed, so the first review's bug and five points still stand.
+
+### Bug: a champion hasn't heard of her own packet
+
+    tmp/main --seed 228 --seasons 7
+
+- **It did:** season 7 says "Nobody had told Fern Thimble that there had been packets since Punctual
+  Sovereign." That was packet 1. But packet 4, Imperial Stalwart, is "as grown by Fern Thimble", and in
+  season 5 she "blames the printer" for it.
+- **It should** say that she kept her old method without denying what the chronicle has already told.
+  SPEC.md has the chronicle trace back to the lake, and the masthead calls it "A true record".
+
+It takes no orders. In seeds 0 to 19,999, it's said 162 times of a grower who has had a packet of her own
+since, as in season 14 of seed 425 and season 8 of seed 527.
+
+### For the owner to decide
+1. **With `--orders` given twice, the first file is ignored without a word, and `--out` may replace it.**
+   The last one wins, as in many commands, but here it can lose a reader's orders:
+
+       echo '3 Mabel Parasol: Lie in until ten.' > tmp/a.txt
+       echo '3 Josephine Fringe: Rise before dawn.' > tmp/b.txt
+       tmp/main --seed 11 --seasons 3 --orders tmp/a.txt --orders tmp/b.txt
+
+   Only Josephine is under orders. With `--out tmp/a.txt` too, it exits with 0, and the chronicle replaces
+   Mabel's order, though the ticket says that "`--out` may not replace the orders".
+2. **"It was the season's fault" may be said of a better season than the packet's.** In `--seed 122`, wet
+   season 8 has 38 mishaps, and fair season 9 has 25. Yet season 9 is blamed for Opal Noonan's shortfall,
+   which comes of her own bad luck: four mishaps, against none before. It meets the rule, since "the
+   season" stands for everything but shade. Season 7 of `--seed 185` blames the season in the paragraph
+   that opens "Clear skies on 17 days, and no excuses."
+3. **"For once, the advice was sound." can be said four seasons running,** as in seasons 9 to 12 of
+   `--seed 3949`. It may pass for a joke.
+4. **A no-break space in a pasted name gets a puzzling refusal.** With one between Mabel's names, `--seed 11`
+   says "Mabel Parasol isn't in the lake in season 3", which looks false. It does name the line.
+
+### What was tried
+- Seeds 0 to 19,999, and 200 others for 500 seasons each, reading each report against the seasons around
+  it: champions' stories, grudges, revivals, and whether the dead come first or second again. No two seeds
+  had the same yields. Advice was never called sound with more than 11 growers.
+- The program against a build of 7426eaf, from before the ticket. 300 chronicles and their logs, and 84
+  chronicles with orders, were the same to the byte. The given cases have the right output and exit code,
+  but for the one that turns.jsonl replaces.
+- Those 84 lakes, one for each way to word a full order, given to half of the founders, with random orders
+  for the rest. All passed the checks of test/audit.py and test/audit_orders.py.
+- 100,001 seasons, in 67 s and under 30 MB. Only the catalog's layout gave way, by one column at packet
+  100,000. In all 60 methods' pictures, the champion's side, depth and heading fit the directions.
+- 100 runs without `--seed`, each told again from its masthead.
+- Odd and repeated options. Six saves to one file at once, a save cut short by a size limit, a named pipe,
+  /dev/stdout and a name of 255 characters. `--out` naming orders that come through /dev/stdin.
+- Orders replaced during a run, wrapped over two lines, run together on one, followed by a comment, in
+  UTF-16, or with a byte-order mark partway through.
