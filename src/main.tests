@@ -255,3 +255,40 @@ test "the output never replaces the orders" with scenarios {
     expect unsaved.exit_code == 1
   })
 }
+
+test "a second file of orders is refused, and neither is replaced" with scenarios {
+  with_tool(() => {
+    first = "3 Mabel Parasol: Lie in until ten.\n"
+    second = "3 Josephine Fringe: Rise before dawn.\n"
+    write_file("a.txt", first)
+    write_file("b.txt", second)
+    out = each("--out a.txt", "--out b.txt", "")
+    refusal = run_command("--seed 11 --seasons 3 --orders a.txt --orders b.txt {out}")
+    expect read_file("a.txt") == first and read_file("b.txt") == second
+    expect refusal.exit_code == 2 and refusal.stdout == "" and refusal.stderr.contains("--orders")
+  })
+}
+
+test "any option that's given twice is refused by name, even with the same value" with scenarios {
+  with_tool(() => {
+    write_file("orders.txt", "1 Ruby Ruffle: Rise at eight.")
+    write_file("kept.txt", "an old log")
+    out = each("kept.txt", "new.txt")
+    (name, again) = each(
+      ("--seed", "--seed 11"),
+      ("--seed", "--seed=12"),
+      ("--seasons", "--seasons 1"),
+      ("--orders", "--orders orders.txt"),
+      ("--log", "--log"),
+      ("--out", "--out kept.txt"),
+      ("--out", "-o kept.txt"),
+      ("--out", "-onew.txt"),
+    )
+
+    once = "--seed 11 --seasons 1 --orders orders.txt --log --out {out}"
+    refusal = run_command(each("{once} {again}", "{again} {once}"))
+    expect refusal.exit_code == 2 and refusal.stdout == ""
+    expect refusal.stderr.contains("{name} was given twice")
+    expect read_file("kept.txt") == "an old log" and read_file("new.txt") is none
+  })
+}
