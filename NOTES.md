@@ -24,6 +24,8 @@
 11. A refused command prints nothing but its reason, and makes or changes no file.
 12. Nobody outlives her time, except for an order or a title.
 13. A grower is reported dead only when she's gone from the log for good.
+14. No order that's due is dropped without a word, and saving never replaces a file of orders that the
+    command names.
 
 ## Other rules that a user would notice
 - There are always 36 growers, and a season is 28 days. A hatchling replaces each grower who dies,
@@ -60,6 +62,7 @@
   before the last order's season.
 - The log has only the swimming. It doesn't show its seed, its orders or who bought a packet.
 - A longer history begins with the shorter one of the same seed and orders.
+- `--help` is answered at once. Nothing that comes after it is refused, except a second `--log` or `--help`.
 
 ### Orders
 - A grower under orders still makes up her own mind each season, and is overruled. So a first order to

@@ -46,8 +46,21 @@ fn Options.would_replace_orders(self) -> Bool {
   io.is_same_file(orders, out) catch _ { false }
 }
 
+// `reject_repeats` only covers the options that take a value. A value that starts with a dash has
+// to be joined to its option, so none is mistaken for a flag here.
+fn repeated_flag() -> LogLine? {
+  arguments = Env.args()
+  if arguments.count(each => each == "--log") > 1 { return "--log" }
+  helps = arguments.count(each => each == "--help" or each == "-h")
+  if helps > 1 or arguments.any(each => each.starts_with("-hh")) { "--help" } else { none }
+}
+
 fn main() -> u8 {
-  options = cli.read<Options>("growers") catch e { return cli.report(e) }
+  if repeated_flag() is some(flag) {
+    return cli.report(cli.invalid("growers", "{flag} was given twice"))
+  }
+
+  options = cli.read<Options>("growers", reject_repeats: true) catch e { return cli.report(e) }
   if options.would_replace_orders() {
     return cli.report(cli.invalid("growers", "--out would replace your orders"))
   }

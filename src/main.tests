@@ -280,6 +280,8 @@ test "any option that's given twice is refused by name, even with the same value
       ("--seasons", "--seasons 1"),
       ("--orders", "--orders orders.txt"),
       ("--log", "--log"),
+      ("--help", "--help -h"),
+      ("--help", "-hh"),
       ("--out", "--out kept.txt"),
       ("--out", "-o kept.txt"),
       ("--out", "-onew.txt"),
