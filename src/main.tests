@@ -119,6 +119,15 @@ test "a file with no orders changes nothing" with scenarios {
   })
 }
 
+test "orders with bare CR line ends are obeyed, even after a comment" with scenarios {
+  with_tool(() => {
+    file = "# Mine\r3 Mabel Parasol: Lie in until ten.\r3 Josephine Fringe: Rise before dawn.\r"
+    history = printed_with(file, "--seed 11 --seasons 3")
+    expect history.count("Under orders: ") == 2
+    expect history == printed_with(file.replace("\r", "\n"), "--seed 11 --seasons 3")
+  })
+}
+
 // Mabel's grudge is born in season 2, and dropped in season 3.
 test "an order changes its own season's report and log, and no earlier one" with scenarios {
   with_tool(() => {
@@ -176,6 +185,18 @@ test "a badly written order is refused by its line, even beyond the last season"
     write_file("orders.txt", "# Undecided.\n\n5 Zelda Wafture: Rise at eight. Lie in until ten.\n")
     expect refusal_of("--seed 11 --seasons 1 --orders orders.txt")
       == "growers: line 3: \"Lie in until ten.\" is a second direction for one habit\n"
+  })
+}
+
+test "each kind of line end counts once toward a refusal's line" with scenarios {
+  with_tool(() => {
+    write_file(
+      "orders.txt",
+      "# Mine\r\n\r3 Mabel Parasol: Lie in until ten.\n# Hers\r3 Josephine Fringe: Rise at noon.\n",
+    )
+
+    expect refusal_of("--seed 11 --seasons 3 --orders orders.txt")
+      == "growers: line 5: no packet says \"Rise at noon.\"\n"
   })
 }
 
