@@ -26,6 +26,44 @@ test "blank lines and comments are skipped, but counted" {
   expect only_order("# 3 Enid: x\n\n \t\n  # Go on.\n3 Mabel Parasol: Rise at eight.").line == 5
 }
 
+type LineKind = empty | blank | comment | order
+
+table LineEnd | text: Str {
+  lf          | "\n"
+  cr_lf       | "\r\n"
+  cr          | "\r"
+}
+
+test "every order that's written is read, with its own line's number" (
+  lines: List<(LineKind, LineEnd)>,
+  has_mark: Bool,
+) {
+  var file: Text = if has_mark { "\u{FEFF}" } else { "" }, written = List<Order>()
+  for at, (kind, end) in lines {
+    match kind {
+      // After a bare CR, an LF alone would finish that line end, and not make a line.
+      :empty => if end == :lf and file.ends_with("\r") { file.add(" ") }
+      :blank => file.add(" \t")
+      :comment => file.add("# 3 Nobody: Rise at eight.")
+      :order => {
+        file.add("3 Grower {at}: Lie in until ten.")
+        written.push(Order { line: at + 1, season: 3, grower: "Grower {at}", rising: :late })
+      }
+    }
+
+    file.add(end.text)
+  }
+
+  expect Orders.parse(file).given_in(3) == written
+  expect Orders.parse(file.trim_end()).given_in(3) == written
+  _ = Orders.parse(file + "Nonsense.") catch refusal {
+    expect refusal.line == lines.size + 1
+    return
+  }
+
+  panic("the last line is no order")
+}
+
 test "orders may come in any order, for any number of growers" {
   orders = Orders.parse("4 A B: Rise at eight.\n3 C D: Rise at eight.\n3 A B: Rise at eight.")
   lines = [2, 3, 4].map(season => orders.given_in(season).map(order => order.line))
