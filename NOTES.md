@@ -83,7 +83,7 @@
   just before any for the hatchling who took her place.
 - A file with no orders gives the plain chronicle, without "with orders" in the masthead.
 - Names and directions have to match in case, and a direction needs its period. Tabs count as spaces.
-  The file is UTF-8, and may have CR LF line ends and a byte-order mark.
+  The file is UTF-8, and may have a byte-order mark. LF, CR LF and a bare CR each end one line, in any mix.
 - A refusal names one line: the first that's badly written or repeats a grower and season, or else the
   first that the history shows to be for a grower who won't be there. Orders beyond `--seasons` are
   only spared that last check.

@@ -73,8 +73,10 @@ pub type Orders { seasons: Map<Int, Map<Text, Order>> = Map() }
 pub fn Orders.new() -> Orders { Orders {} }
 
 pub fn Orders.parse(file: Str) -> Orders {
+  // A bare CR ends a line too, which `lines` doesn't know.
+  with_lf = file.replace("\r\n", "\n").replace("\r", "\n")
   var orders = Orders()
-  for at, text in file.lines() {
+  for at, text in with_lf.lines() {
     if text.is_blank() or text.trim().starts_with("#") { continue }
     order = parse_order(at + 1, text)
     edit given = orders.seasons.get_or_insert(order.season, Map())

@@ -140,5 +140,6 @@ test "two directions for one habit are refused, even if they agree" {
 
 test "any text is read, or refused at one of its lines" (text: Text, directions: Text) {
   file = each(copy text, "3 {text}: {directions}.")
-  _ = Orders.parse(file) catch refusal { expect 1 <= refusal.line <= file.lines().size }
+  lines = file.lines().sum(line => 1 + line.count("\r"))
+  _ = Orders.parse(file) catch refusal { expect 1 <= refusal.line <= lines }
 }
