@@ -15,6 +15,13 @@ test "neither is blamed more when shade and the season cost the same" {
   expect told.contains("equally to blame") and not told.contains("fault more than")
 }
 
+// Season 9 is fair, and brighter than wet season 8. The method's one grower has four mishaps.
+test "a better season isn't blamed for injuries" {
+  told = tellings(122, 9)
+  expect not told.contains("the season's fault")
+  expect told.contains("16,415. There was light enough, but too much time was lost to injury. Opal")
+}
+
 // The first has one follower, under twelve strangers. The second has three, under fourteen.
 test "a packet's followers aren't blamed for the shade of strangers" {
   (seed, season) = each((1802, 6), (90, 14))
