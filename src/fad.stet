@@ -65,9 +65,18 @@ fn shaded_one_another(round: Round, lanes: [Int]) -> Bool {
   fellows_overhead * 2 > overhead
 }
 
+// Whether the season is blamed only if it was hot, had hungry anemones or offered less light.
+pub spec fn Fad.blames_fairly(self, last: Round, round: Round) -> Bool {
+  method = last.packet.method
+  has_excuse = round.season.climate is :hot | :hungry
+    or round.season.light_offered(method) < last.season.light_offered(method)
+  if @verdict() is :weathered | :split { has_excuse }
+}
+
 pub fn Fad.new(last: Round, round: Round) -> Fad {
   // The last champion stays and keeps her method, so it has at least one follower.
   proved require round.is_defense_of(last)
+  claim result.blames_fairly(last, round)
 
   lanes = round.lanes_using(last.packet.method)
   Fad {

@@ -102,6 +102,7 @@ pub fn History.advance(edit self, orders: [Order] = []) {
 
   claim @archive.rounds == old @archive.rounds + [@round]
   claim @round.is_defense_of(old @round)
+  claim @news.fad is some(craze) and craze.blames_fairly(old @round, @round)
 
   // No grudge drops out of the news before it has ended.
   claim grudge.follows_up(@news.grudges, grudge.left_open(old @news.grudges))

@@ -184,3 +184,17 @@ pub fn Season.unshaded_harvest(self, lane: Int) -> Int {
     Int(water.catch_of(light, basking.depth))
   })
 }
+
+// What a grower would have caught by this method, never shaded and never hurt.
+pub fn Season.light_offered(self, method: Method) -> Int {
+  List
+    .filled_by(hours, at => {
+      offered_in(@skies[at / lake.hours_per_day], lake.first_hour + at % lake.hours_per_day, method)
+    })
+    .sum()
+}
+
+fn offered_in(sky: Sky, hour: lake.Hour, method: Method) -> Int {
+  if not method.is_awake(hour) { return 0 }
+  water.catch_of(lake.light_on(method.station(hour), sky, hour), method.depth)
+}

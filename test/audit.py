@@ -11,8 +11,8 @@ import os
 import re
 import subprocess
 
-SEEDS = [*range(40), 28187]  # The last has a tie in the blame.
-RARE = ["forgiven", "story: again", "story: persisted", "fad: split", "fad: crowded out", "mishap: mended"]
+SEEDS = [*range(40), 122, 28187]  # The last two have injuries in a better season, and a tie in the blame.
+RARE = ["forgiven", "story: again", "story: persisted", "fad: split", "fad: injured", "fad: crowded out", "mishap: mended"]
 PATCHES = ["West Roots", "West Shelf", "West Basin", "West Deep", "Sunken Tree",
            "East Deep", "East Basin", "East Shelf", "East Roots"]
 TRADITION = "Rise at eight. Chase the sun east, then west. Shun the anemones. Ride the surface."
@@ -73,6 +73,13 @@ def light_on(patch, sky, hour):
 def unshaded(rows):
     return sum(light_on(row.patch, row.sky, row.hour) * SHARES[row.depth] // 100
                for row in rows if row.deed == "basked")
+
+
+def offered(rows):
+    """What she would have caught, never shaded and never hurt. She keeps the same hours and places every day."""
+    places = {row.hour: row for row in rows if row.deed == "basked"}
+    return sum(light_on(places[row.hour].patch, row.sky, row.hour) * SHARES[places[row.hour].depth] // 100
+               for row in rows)
 
 
 @functools.lru_cache(maxsize=None)
@@ -234,12 +241,18 @@ def shaded_one_another(followers, growers):
     return overhead[True] > overhead[False]
 
 
-def check_blame(prose, promised, diaries):
-    """Returns what became of the fad. The crowd is blamed only if shade cost more than all else did."""
+def check_blame(prose, promised, diaries, was_hard):
+    """Returns what became of the fad.
+
+    The crowd is blamed only if shade cost more than all else did, and the season only if it was hard.
+    """
     mean = sum(map(harvest, diaries)) // len(diaries)
     alone = sum(map(unshaded, diaries)) // len(diaries)
     if mean >= promised * 9 / 10:
         verdict, words = "held", "For once, the advice was sound."
+    elif alone - mean <= promised - alone and not was_hard:
+        verdict, words = "injured", "There was light enough, but too much time was lost to injury."
+        assert offered(diaries[0]) >= promised and any(row.deed == "mending" for row in itertools.chain(*diaries)), prose
     elif alone - mean == promised - alone:
         verdict, words = "split", "The season and the crowd were equally to blame."
     elif alone - mean < promised - alone:
@@ -274,7 +287,7 @@ def check_chart(text, crush, followers, champion, growers):
     seen["chart"] += 1
 
 
-def check_fad(report, packet, catalog, log):
+def check_fad(report, packet, weather, catalog, log):
     prose = report.prose.replace("its one grower got", "its growers averaged").replace("Unshaded, she", "Unshaded, they")
     notes, growers = report.notes, log[packet.number + 1]
     followers = followers_of(packet.directions, growers)
@@ -284,7 +297,9 @@ def check_fad(report, packet, catalog, log):
     assert number(mean) == sum(harvest(growers[name]) for name in followers) // len(followers), prose
     assert f" {packet.number} {packet.variety} {promised} {len(followers)} {mean} " in catalog, catalog
     check_authors_place(prose, packet.champion, growers)
-    verdict = check_blame(prose, packet.harvest, [growers[name] for name in followers])
+    was_dimmer = offered(growers[packet.champion]) < offered(log[packet.number][packet.champion])
+    verdict = check_blame(prose, packet.harvest, [growers[name] for name in followers],
+                          was_hard=weather in ("blazing", "stings") or was_dimmer)
     is_crowded_out = verdict == "collapsed" and not shaded_one_another(set(followers), growers)
     assert ("Other methods wanted the same water" in prose) == is_crowded_out, prose
     if packet.variety in report.headline:
@@ -650,7 +665,7 @@ def audit(options, orders=(), kept=()):
             check_opening(prose, log[season])
         else:
             check_uptake(prose, packets[season - 1], weather[season - 1] == "squall", log)
-            check_fad(report, packets[season - 1], catalog, log)
+            check_fad(report, packets[season - 1], weather[season], catalog, log)
     return reports, log
 
 
@@ -664,7 +679,7 @@ if __name__ == "__main__":
     for kind in ["packet", "collapse", "upset", "mishap", "grudge", "revenge", "revival", "uptake", "margin", "chart",
                  "death", *GOSSIP, *(f"story: {kind}" for kind in STORIES),
                  "boast: stung", "boast: scorched", "fad: held", "fad: weathered", "fad: sagged", "fad: collapsed",
-                 "fad: split", "fad: crowded out", "mishap: mended",
+                 "fad: split", "fad: injured", "fad: crowded out", "mishap: mended",
                  "weather: clear", "weather: blazing", "weather: mist", "weather: squall", "weather: stings"]:
         if kind in ("dropped", "story: ordered"):
             assert seen[kind] == 0, kind
