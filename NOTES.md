@@ -26,6 +26,8 @@
 13. A grower is reported dead only when she's gone from the log for good.
 14. No order that's due is dropped without a word, and saving never replaces a file of orders that the
     command names.
+15. A season is blamed only if it was hot, had hungry anemones, or offered the method less light than the
+    packet's own season did. The light offered is what it would have caught, never shaded and never hurt.
 
 ## Other rules that a user would notice
 - There are always 36 growers, and a season is 28 days. A hatchling replaces each grower who dies,
@@ -47,6 +49,8 @@
 - Advice is called sound if its followers average 90% of the promised yield.
 - A report blames the crowd alone only if shade cost the followers more than all else did. It
   says that a collapse was their own doing only if most of those above them swam by the same method.
+- If shade cost them no more than all else did, and the season can't be blamed (rule 15), the report says
+  that "too much time was lost to injury".
 - An upset is the champion taking the lead for good on day 15 or later, from a rival who had held it
   for at least 5 days. Her stings and scorchings count from the first day of that spell in front
   through the day that she was passed, both included. With none, she is "simply outgrown".

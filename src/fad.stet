@@ -8,7 +8,7 @@ import ./season
 // A method with no more followers than this is no craze.
 const few_followers = 8
 
-pub type Verdict = held | weathered | split | sagged | collapsed
+pub type Verdict = held | weathered | split | injured | sagged | collapsed
 
 pub data Fad {
   packet: Packet,
@@ -22,6 +22,9 @@ pub data Fad {
   // Their mean harvest, and what it would have been with nobody above them.
   harvest: Int,
   unshaded: Int,
+
+  // Whether the season was hot, had hungry anemones, or offered less light than the packet's did.
+  is_hard_season: Bool,
 
   // Whether most of those who lay above them in daylight were their own kind.
   shaded_one_another: Bool,
@@ -78,15 +81,18 @@ pub fn Fad.new(last: Round, round: Round) -> Fad {
   proved require round.is_defense_of(last)
   claim result.blames_fairly(last, round)
 
-  lanes = round.lanes_using(last.packet.method)
+  method = last.packet.method
+  lanes = round.lanes_using(method)
+  is_dimmer = round.season.light_offered(method) < last.season.light_offered(method)
   Fad {
     packet: last.packet,
     was_soggy: last.season.climate == :wet,
     margin: last.packet.harvest - last.harvest(last.runner_up()),
-    followers_before: last.lanes_using(last.packet.method).size,
+    followers_before: last.lanes_using(method).size,
     followers: lanes.size,
     harvest: lanes.sum(lane => round.harvest(lane)) / lanes.size,
     unshaded: lanes.sum(lane => round.season.unshaded_harvest(lane)) / lanes.size,
+    is_hard_season: round.season.climate is :hot | :hungry or is_dimmer,
     shaded_one_another: shaded_one_another(round, lanes),
     author_place: round.season.place_of(last.winner),
     crush: worst_crush(round, lanes),
@@ -96,7 +102,7 @@ pub fn Fad.new(last: Round, round: Round) -> Fad {
 pub fn Fad.has_caught_on(self) -> Bool { @followers > max(@followers_before, few_followers) }
 
 // Compares the followers' harvest with the promise, and blames shade only if it did the most harm.
-pub fn verdict(promised: Size, harvest: Size, unshaded: Size) -> Verdict {
+pub fn verdict(promised: Size, harvest: Size, unshaded: Size, is_hard_season: Bool) -> Verdict {
   spec lost_to_shade = unshaded - harvest
   spec lost_otherwise = promised - unshaded
   claim (result == :held) == (harvest * 100 >= promised * 90)
@@ -106,22 +112,30 @@ pub fn verdict(promised: Size, harvest: Size, unshaded: Size) -> Verdict {
   claim if result is :sagged | :collapsed { lost_to_shade > lost_otherwise }
   claim if result == :weathered { lost_otherwise > max(lost_to_shade, 0) }
   claim if result == :split { lost_otherwise == lost_to_shade }
+  claim if result == :injured { lost_otherwise > 0 and lost_otherwise >= lost_to_shade }
 
   if harvest * 10 >= promised * 9 { return :held }
+  if unshaded - harvest <= promised - unshaded and not is_hard_season { return :injured }
   if unshaded - harvest < promised - unshaded { return :weathered }
   if unshaded - harvest == promised - unshaded { return :split }
   if harvest * 3 >= promised * 2 { :sagged } else { :collapsed }
 }
 
-pub fn Fad.verdict(self) -> Verdict { verdict(@packet.harvest, @harvest, @unshaded) }
+pub fn Fad.verdict(self) -> Verdict {
+  verdict(@packet.harvest, @harvest, @unshaded, @is_hard_season)
+}
 
 test verdict {
-  1000, 1200, 1300 => :held
-  1000, 900, 1000  => :held
-  1000, 700, 750   => :weathered
-  1000, 700, 1000  => :sagged
-  1000, 600, 1000  => :collapsed
-  1000, 500, 600   => :weathered
-  1000, 500, 750   => :split
-  0, 0, 0          => :held
+  1000, 1200, 1300, true => :held
+  1000, 900, 1000, true  => :held
+  1000, 700, 750, true   => :weathered
+  1000, 700, 1000, true  => :sagged
+  1000, 600, 1000, true  => :collapsed
+  1000, 500, 600, true   => :weathered
+  1000, 500, 750, true   => :split
+  0, 0, 0, true          => :held
+  1000, 900, 900, false  => :held
+  1000, 700, 750, false  => :injured
+  1000, 500, 750, false  => :injured
+  1000, 500, 751, false  => :collapsed
 }

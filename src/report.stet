@@ -129,6 +129,10 @@ fn outcome(craze: Fad, edit notes: Footnotes, edit speaker: Voice) -> Text {
     return "{figures} It was the season's fault more than the crowd's."
   }
 
+  if verdict == :injured {
+    return "{figures} There was light enough, but too much time was lost to injury."
+  }
+
   crush = craze.crush else panic("shade only costs a grower who basks")
   cited = notes.cite(crush.note())
   scene = if verdict == :sagged {

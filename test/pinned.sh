@@ -24,7 +24,7 @@ while read -r pinned options; do pin "$pinned" "$options" ''; done <<'PINS'
 3710367896/4762057   --seed 11 --log
 76215863/48097       --seed -1
 2496175095/8247016   --seed -1 --log
-1895904592/36817     --seed 9223372036854775807
+2827888560/36830     --seed 9223372036854775807
 1902757176/6167975   --seed 9223372036854775807 --log
 3553987145/50741     --seed -9223372036854775808
 1329838857/8191304   --seed -9223372036854775808 --log

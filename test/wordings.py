@@ -86,6 +86,8 @@ PROSE = [
           "Each found the spot exactly as described, under the others CITE.",
           "They arrived together and put out the sun CITE.", "The result was a sort of trifle CITE.",
           "Those at the bottom heard that the weather was lovely CITE."),
+    *when(lambda season: not re.search("blaz|anemones", season.prose.split(" Promised ")[0]),
+          "There was light enough, but too much time was lost to injury."),
     *when(always,
           "For once, the advice was sound.", "It was the season's fault more than the crowd's.",
           "The season and the crowd were equally to blame.", "It got snug CITE.", "There was some jostling CITE.",
