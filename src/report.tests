@@ -38,6 +38,15 @@ test "a leader who lost a day and a half isn't simply outgrown" {
   expect not told.contains("simply outgrown")
 }
 
+// Fern bought packet 1, and won packet 4 with its method.
+test "a champion has heard of her own packet" {
+  told = tellings(228, 7)
+  expect not told.contains("Nobody had told Fern Thimble")
+  expect told.contains(
+    "Fern Thimble had won with this method before, and saw no reason to change it."
+  )
+}
+
 fn can_say(seed: Int, season: Int, words: Str) -> Bool { tellings(seed, season).contains(words) }
 
 test can_say {
