@@ -11,8 +11,10 @@ import os
 import re
 import subprocess
 
-SEEDS = [*range(40), 122, 28187]  # The last two have injuries in a better season, and a tie in the blame.
-RARE = ["forgiven", "story: again", "story: persisted", "fad: split", "fad: injured", "fad: crowded out", "mishap: mended"]
+# The last three have injuries in a better season, a second win by a bought method, and a tie in the blame.
+SEEDS = [*range(40), 122, 228, 28187]
+RARE = ["forgiven", "story: again", "story: persisted", "fad: split", "fad: injured", "fad: crowded out", "mishap: mended",
+        "won before"]
 PATCHES = ["West Roots", "West Shelf", "West Basin", "West Deep", "Sunken Tree",
            "East Deep", "East Basin", "East Shelf", "East Roots"]
 TRADITION = "Rise at eight. Chase the sun east, then west. Shun the anemones. Ride the surface."
@@ -549,6 +551,7 @@ STORIES = {
     "raised": ["{name} has never changed a habit", "{name}, who still swims as her mother did"],
     "bought": ["{name} bought {source} in good faith", "{name} took up {source} {when}, and was too idle",
                "Nobody had told {name} that there had been packets since {source}.",
+               "{name} had won with this method before, and saw no reason to change it.",
                "{name} was still growing {source}, to the"],
     "tinkered": ['{name} changed one habit {when}, and was laughed at for it: "{source}"',
                  '{name}, who {when} had an idea: "{source}"',
@@ -614,7 +617,10 @@ def check_story(prose, packet, packets, grudges, log, ordered):
     assert len(told) == 1, (stories, when, prose)
     kind, wording = told[0]
     assert kind != "bought" or ("in good faith" in wording) == (since == packet.number), prose
+    has_won_since = any(packets[season].champion == name for season in range(since, packet.number))
+    assert ("Nobody had told" if has_won_since else "had won with this method before") not in wording, prose
     seen[f"story: {kind}"] += 1
+    seen["won before"] += "had won with" in wording
 
 
 def check_headline(headline, packet, packets, log):
@@ -679,7 +685,7 @@ if __name__ == "__main__":
     for kind in ["packet", "collapse", "upset", "mishap", "grudge", "revenge", "revival", "uptake", "margin", "chart",
                  "death", *GOSSIP, *(f"story: {kind}" for kind in STORIES),
                  "boast: stung", "boast: scorched", "fad: held", "fad: weathered", "fad: sagged", "fad: collapsed",
-                 "fad: split", "fad: injured", "fad: crowded out", "mishap: mended",
+                 "fad: split", "fad: injured", "fad: crowded out", "mishap: mended", "won before",
                  "weather: clear", "weather: blazing", "weather: mist", "weather: squall", "weather: stings"]:
         if kind in ("dropped", "story: ordered"):
             assert seen[kind] == 0, kind

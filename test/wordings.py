@@ -5,6 +5,7 @@ audit.py checks the names and figures against the log. This takes them as true, 
 around them. A wording that isn't listed here fails, so a new one has to say what it presumes.
 """
 import collections
+import itertools
 import os
 import random
 import re
@@ -43,6 +44,16 @@ def departures(season, variety):
     own, other = ({habit.replace("shore", "shadow") for habit in habits}
                   for habits in (season.habits, season.packets[variety.upper()]))
     return len(own - other)
+
+
+def earlier(season):
+    """The seasons before this one, from the latest."""
+    while season := season.last:
+        yield season
+
+
+def champions_since(season, variety):
+    return [each.champion for each in itertools.takewhile(lambda each: each.variety != variety.upper(), earlier(season))]
 
 
 HEADLINES = [
@@ -98,8 +109,10 @@ PROSE = [
     # The champion
     *when(lambda season, name: name == season.last.champion,
           "NAME changed nothing and won again, which is thought to be in poor taste."),
-    *when(lambda season, name, variety: variety.upper() != season.last.variety,
+    *when(lambda season, name, variety: champions_since(season, variety) and name not in champions_since(season, variety),
           "Nobody had told NAME that there had been packets since NAME."),
+    *when(lambda season, name: any((each.champion, each.habits) == (name, season.habits) for each in earlier(season)),
+          "NAME had won with this method before, and saw no reason to change it."),
     *when(lambda season, name, variety: departures(season, variety) == 0,
           "NAME bought NAME in good faith, and made it work.",
           "NAME took up NAME WHEN, and was too idle to give it up.",
