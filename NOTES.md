@@ -60,6 +60,8 @@
   next season, whether or not she gets it (rule 10).
 - A champion is said to have taken up her method for a grudge only if it changed how she swam. If the
   grudge kept her from dropping the one that she had, she is said to have stuck to it.
+- "Nobody had told" a champion of later packets only if none of them is hers. Otherwise she "had won with
+  this method before".
 - A revival is a win by the exact method of an earlier packet, which nobody swam by for at least two
   seasons running since that packet.
 - Without `--seasons`, the chronicle ends at the first revival in season 6 or later that isn't

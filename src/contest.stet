@@ -189,6 +189,7 @@ pub fn Contest.round_after(
       harvest = 0
     }
 
+    if lane == last.winner { each.last_win = last.number }
     each.take_order(orders, each.method)
     if each.standing_orders is none or lane == last.winner {
       each.reconsider(harvest, market, edit @rng)

@@ -4,7 +4,8 @@ test "growers keep their lanes until they retire, and a champion defends her tit
   for _ in 0..3 {
     round = contest.round_after(last, [], [])
     expect round.growers.size == 36
-    expect round.growers[last.winner] == last.growers[last.winner]
+    defender = Grower { ..last.growers[last.winner], last_win: last.number }
+    expect round.growers[last.winner] == defender
     for lane, before in last.growers {
       has_stayed = round.lane_of(before.name) == lane
       expect has_stayed == (before.last_season >= round.number or lane == last.winner)

@@ -33,6 +33,9 @@ pub data Grower {
   origin: Origin = :raised,
   since: Int,
 
+  // The latest season that she won, before the one that she's swimming.
+  last_win: Int? = none,
+
   // How the reader has told her to swim, from her first order until she dies.
   standing_orders: Method? = none,
 }
@@ -64,6 +67,9 @@ pub fn Grower.adopt(edit self, method: Method, take origin: Origin, season: Int)
   @origin = origin
   @since = season
 }
+
+// Whether she has won an earlier season since she took up her method.
+pub fn Grower.has_won_by_method(self) -> Bool { @last_win is some(season) and season >= @since }
 
 pub spec fn Grower.is_named_in(self, orders: [Order]) -> Bool {
   any order in orders { order.grower == @name }

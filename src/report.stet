@@ -192,7 +192,11 @@ fn champions_story(round: Round, news: News, edit speaker: Voice) -> Text {
       "{name} bought {variety} in good faith, and made it work."
     :bought(variety) => speaker.pick("bought", [
       "{name} took up {variety} {when}, and was too idle to give it up.",
-      "Nobody had told {name} that there had been packets since {variety}.",
+      if champion.has_won_by_method() {
+        "{name} had won with this method before, and saw no reason to change it."
+      } else {
+        "Nobody had told {name} that there had been packets since {variety}."
+      },
       "{name} was still growing {variety}, to the embarrassment of her friends.",
     ])
     :tinkered(from) => {
