@@ -3,9 +3,10 @@ import ./history { History }
 import ./orders { Orders }
 
 // A season's report, told over until each of its wordings has had a turn, all on one line.
-fn tellings(seed: Int, season: Int) -> Text {
-  var history = History(seed), speaker = Voice(random.new(1)), text = ""
-  while history.round.number < season { history.advance() }
+fn tellings(seed: Int, season: Int, file: Str = "") -> Text {
+  book = Orders.parse(file)
+  var history = History(seed, book.given_in(1)), speaker = Voice(random.new(1)), text = ""
+  for number in 2..=season { history.advance(book.given_in(number)) }
   for _ in 0..6 { text.add(typed(history.round, history.news, edit speaker)) }
   text.words().list().join(" ")
 }
@@ -45,6 +46,37 @@ test "a champion has heard of her own packet" {
   expect told.contains(
     "Fern Thimble had won with this method before, and saw no reason to change it."
   )
+}
+
+// Orders for season 1 of seed 6, by which all but `kept` of the traditional founders rise early.
+fn early_risers(kept: Int) -> Text {
+  round = History(6).round
+  spared = round.lanes_using(habits.tradition).first_items(kept)
+  contest.all_lanes()
+    .filter(lane => not spared.has(lane))
+    .map(lane => "1 {round.growers[lane].name}: Rise before dawn.")
+    .join("\n")
+}
+
+test "trade isn't called slow in a method that most of the lake had already" {
+  (season, words) = each(
+    (2, "Cockcrow Express was no secret to begin with, and had 36 growers."),
+    (3, "Dewy Voyager was no secret to begin with, and had 34 growers."),
+  )
+
+  told = tellings(6, season, early_risers(0))
+  expect not told.contains(each("connoisseur's choice", "was slow", "the lake was unmoved"))
+  expect told.count(words) == 6
+}
+
+test "the opening fits the number of traditional growers" {
+  (kept, words) = each(
+    (0, "not one chased the sun just as her mother had."),
+    (1, "only one chased the sun just as her mother had."),
+    (2, "2 chased the sun just as their mothers had, and in much the same spot."),
+  )
+
+  expect tellings(6, 1, early_risers(kept)).contains("Of 36 growers, {words}")
 }
 
 fn can_say(seed: Int, season: Int, words: Str) -> Bool { tellings(seed, season).contains(words) }
