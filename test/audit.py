@@ -214,7 +214,9 @@ def check_weather(prose, growers):
 
 
 def check_opening(prose, growers):
-    assert f"Of 36 growers, {len(followers_of(TRADITION, growers))} chased the sun" in prose, prose
+    faithful = len(followers_of(TRADITION, growers))
+    count = {0: "not one", 1: "only one"}.get(faithful, faithful)
+    assert f"Of 36 growers, {count} chased the sun" in prose, prose
 
 
 def check_uptake(prose, packet, was_wet, log):
@@ -222,9 +224,11 @@ def check_uptake(prose, packet, was_wet, log):
     assert packet.variety in sales.upper(), prose
     assert ("rain pulped" in sales) == was_wet, prose
     last = log[packet.number]
+    had, has = (len(followers_of(packet.directions, growers)) for growers in (last, log[packet.number + 1]))
+    assert ("was no secret" in sales) == (8 < has <= had and not was_wet), prose
+    seen["no secret"] += "was no secret" in sales
     if before := re.search(r"(?:from|there had been) (\d+)", sales):
-        assert int(before[1]) == len(followers_of(packet.directions, last)), prose
-        assert int(before[1]) < len(followers_of(packet.directions, log[packet.number + 1])), prose
+        assert int(before[1]) == had < has, prose
         seen["uptake"] += 1
     if margin := re.search(r"had won by ([\d,]+) grain", sales):
         assert number(margin[1]) == packet.harvest - harvest(last[standings(last)[1]]), prose

@@ -150,10 +150,19 @@ for seed in [*SEEDS, *GRUDGE_SEEDS]:
     orders, kept = play(seed, options)
     check_orders(orders, kept, *audit(options, orders, kept))
 
+# Random orders leave a dozen or so traditional founders. These lakes have none, one and two.
+for faithful in range(3):
+    options = ["--seed", 6, "--orders", "orders.txt"]
+    founders = register_of(1, run("--seed", 6, "--seasons", 1, "--log"))
+    orders = {(1, name): TRADITION if at < faithful else "Rise before dawn." for at, name in enumerate(founders)}
+    with open("orders.txt", "w") as file:
+        file.writelines(f"{season} {name}: {directions}\n" for (season, name), directions in orders.items())
+    check_orders(orders, set(), *audit(options, orders))
+
 # A check that never ran has shown nothing.
 print(seen)
 for kind in ["order: new", "order: first", "order: amended", "order waits", "defends as ordered", "past orders",
              "story: ordered", "dropped", "nursed", "repaid", "robbed", "betrayed", "upset", "revival",
              "kept: first", "kept: amended", "kept again", "kept holder", "kept enemy", "refused: unborn",
-             "refused: too late"]:
+             "refused: too late", "no secret"]:
     assert seen[kind] >= 5, kind

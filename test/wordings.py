@@ -15,6 +15,7 @@ import types
 
 SEEDS = [*range(1000), 28187]  # The last has a tie in the blame.
 ORDERED_SEEDS = range(100)
+FOUNDER_SEEDS = range(48)
 BLANKS = {"NAME": r"([A-Z][a-z']+ [A-Z][a-z]+(?: No\. \d+)?)", "GIVEN": r"[A-Z][a-z]+", "N": r"(\d+(?:,\d{3})*)",
           "NTH": r"\d+(?:st|nd|rd|th)", "CITE": r"\[\d+\]", "WHEN": r"(?:this season|in season \d+)",
           "HABIT": r'"([^".]*)\."', "METHOD": r"(?:[^.]+\. ){3}[^.]+"}
@@ -74,10 +75,15 @@ PROSE = [
           "The anemones were hungry: N sting(s).", "A bumper season for anemones, with N sting(s)."),
 
     # The fad
+    *when(lambda season, growers, faithful: int(faithful) > 1,
+          "Of N growers, N chased the sun just as their mothers had, and in much the same spot."),
     *when(always,
-          "Of N growers, N chased the sun just as their mothers had, and in much the same spot.",
+          "Of N growers, not one chased the sun just as her mother had.",
+          "Of N growers, only one chased the sun just as her mother had.",
           "Last season's rain pulped most of the NAME packets, and the method had N grower(s)."),
-    *when(lambda season, *_: not caught_on(season),
+    *when(lambda season, *_: 8 < season.followers <= season.last.school,
+          "NAME was no secret to begin with, and had N growers."),
+    *when(lambda season, *_: season.followers <= 8,
           "NAME had won by N grain(s), and the lake was unmoved. It had N grower(s).",
           "Trade in NAME was slow, with N grower(s).", "NAME remained a connoisseur's choice, with N grower(s)."),
     *when(caught_on,
@@ -107,7 +113,7 @@ PROSE = [
           "NAME came NTH, and blames the printer."),
 
     # The champion
-    *when(lambda season, name: name == season.last.champion,
+    *when(lambda season, name: name == season.defender,
           "NAME changed nothing and won again, which is thought to be in poor taste."),
     *when(lambda season, name, variety: champions_since(season, variety) and name not in champions_since(season, variety),
           "Nobody had told NAME that there had been packets since NAME."),
@@ -174,14 +180,14 @@ PROSE = [
           "NAME has died, which NAME regards as cheating CITE."),
 
     # Orders
-    *when(lambda season, name: name in season.ordered and name == season.champion != season.last.champion,
+    *when(lambda season, name: name in season.ordered and name == season.champion != season.defender,
           "NAME only did as she was told."),
     *when(lambda season, name, *_: name in season.ordered,
           "NAME drops her grudge against NAME CITE, on orders.", "Past all orders: NAME has died."),
-    *when(lambda season, name, *_: name == season.last.champion,
+    *when(lambda season, name, *_: name == season.defender,
           "Under orders: NAME. METHOD. She came NTH with N grains, and unshaded would have had N. "
           "Her order waits while she defends her title."),
-    *when(lambda season, name, *_: name in season.ordered and name != season.last.champion,
+    *when(lambda season, name, *_: name in season.ordered and name != season.defender,
           "Under orders: NAME. METHOD. She came NTH with N grains, and unshaded would have had N. "
           "She is living on borrowed time."),
     *when(lambda season, name, *_: name in season.ordered,
@@ -197,14 +203,17 @@ def run(seed, *options):
     return subprocess.run(command, check=True, capture_output=True, text=True).stdout
 
 
+def register(seed, season):
+    return re.findall(rf"^{season}\t1\t10\t\w+\t([^\t]+)", run(seed, "--seasons", str(season), "--log"), re.M)
+
+
 def give_orders(seed):
     """Sends some of season 3's growers one way, from a few of them to the whole lake. Returns their names.
 
     In every other lake the order is given again in season 4, which keeps any whose time is up.
     """
     rng = random.Random(seed)
-    register = re.findall(r"^3\t1\t10\t\w+\t([^\t]+)", run(seed, "--seasons", "3", "--log"), re.M)
-    names = rng.sample(register, rng.choice([3, 18, 36]))
+    names = rng.sample(register(seed, 3), rng.choice([3, 18, 36]))
     order = rng.choice(["Lie in until ten.", "Hold the middle of the lake.", "Ignore the anemones.",
                         "Rise before dawn. Hug the eastern shadow. Shun the anemones. Plant one fathom deep."])
     with open("orders.txt", "w") as file:
@@ -212,10 +221,20 @@ def give_orders(seed):
     return names
 
 
-def read_seasons(seed, has_orders):
+def order_founders(seed):
+    """Has from none to 11 of the founders keep to tradition, and the rest rise early. Returns their names."""
+    names = register(seed, 1)
+    tradition = "Rise at eight. Chase the sun east, then west. Shun the anemones. Ride the surface."
+    with open("orders.txt", "w") as file:
+        file.writelines(f"1 {name}: {tradition if at < seed % 12 else 'Rise before dawn.'}\n"
+                        for at, name in enumerate(names))
+    return names
+
+
+def read_seasons(seed, write_orders):
     """Yields each season. `school` is how many swam as its champion did, and `followers` as the last one had."""
-    ordered = give_orders(seed) if has_orders else []
-    chronicle = run(seed, "--orders", "orders.txt") if has_orders else run(seed)
+    ordered = write_orders(seed) if write_orders else []
+    chronicle = run(seed, "--orders", "orders.txt") if write_orders else run(seed)
     last, packets = None, {}
     for text in re.split(r"^SEASON \d+: ", chronicle.split("THE BACK CATALOG")[0], flags=re.M)[1:]:
         # Charts, footnotes and packets are indented.
@@ -229,7 +248,7 @@ def read_seasons(seed, has_orders):
         last = types.SimpleNamespace(
             headline=headline, prose=prose, champion=champion, habits=set(directions.split(". ")), last=last,
             school=1 + int(others[1] if others else 0), followers=int(re.search(r"(\d+) growers?\b", prose)[1]),
-            variety=variety, packets=packets, chart=chart, ordered=ordered)
+            defender=last and last.champion, variety=variety, packets=packets, chart=chart, ordered=ordered)
         yield last
         packets[variety] = last.habits
 
@@ -260,9 +279,10 @@ def check_key(chart, where):
         false[key].append(where)
 
 
-for seed, has_orders in [*((seed, False) for seed in SEEDS), *((seed, True) for seed in ORDERED_SEEDS)]:
-    for number, season in enumerate(read_seasons(seed, has_orders), 1):
-        where = f"seed {seed}{' with orders' * has_orders}, season {number}"
+LAKES = [(SEEDS, None), (ORDERED_SEEDS, give_orders), (FOUNDER_SEEDS, order_founders)]
+for seed, write_orders in [(seed, write_orders) for seeds, write_orders in LAKES for seed in seeds]:
+    for number, season in enumerate(read_seasons(seed, write_orders), 1):
+        where = f"seed {seed}{f' after {write_orders.__name__}' if write_orders else ''}, season {number}"
         check(season.headline, HEADLINES, season, where)
         check(season.prose, PROSE, season, where)
         if season.chart:
