@@ -28,6 +28,7 @@
     command names.
 15. A season is blamed only if it was hot, had hungry anemones, or offered the method less light than the
     packet's own season did. The light offered is what it would have caught, never shaded and never hurt.
+16. A report's words contradict neither its own figures nor an earlier packet.
 
 ## Other rules that a user would notice
 - There are always 36 growers, and a season is 28 days. A hatchling replaces each grower who dies,
@@ -45,7 +46,10 @@
 - A tie goes to whoever comes first in the register, which is the order of the log.
 - A packet sells better after a wide win, and badly after a wet season. It's called a craze only if its
   method gained growers, and has more than 8. "Sold out" and "sold briskly" go by how many swim by the
-  method, even if they were ordered to.
+  method, even if they were ordered to. Trade is called slow only with 8 or fewer. With more, but none
+  gained, the method "was no secret to begin with". After a wet season, the report tells of pulped packets
+  whatever the count.
+- Season 1 counts its traditional growers as "not one", "only one" or a figure.
 - Advice is called sound if its followers average 90% of the promised yield.
 - A report blames the crowd alone only if shade cost the followers more than all else did. It
   says that a collapse was their own doing only if most of those above them swam by the same method.

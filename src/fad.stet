@@ -99,6 +99,8 @@ pub fn Fad.new(last: Round, round: Round) -> Fad {
   }
 }
 
+pub fn Fad.has_few_followers(self) -> Bool { @followers <= few_followers }
+
 pub fn Fad.has_caught_on(self) -> Bool { @followers > max(@followers_before, few_followers) }
 
 // Compares the followers' harvest with the promise, and blames shade only if it did the most harm.

@@ -72,7 +72,11 @@ fn weather(round: Round, edit speaker: Voice) -> Text {
 
 fn opening(round: Round) -> Text {
   faithful = round.lanes_using(habits.tradition).size
-  "Of {round.growers.size} growers, {faithful} chased the sun just as their mothers had, and in much the same spot."
+  "Of {round.growers.size} growers, " + match faithful {
+    0 => "not one chased the sun just as her mother had."
+    1 => "only one chased the sun just as her mother had."
+    else => "{faithful} chased the sun just as their mothers had, and in much the same spot."
+  }
 }
 
 fn uptake(craze: Fad, edit speaker: Voice) -> Text {
@@ -85,11 +89,16 @@ fn uptake(craze: Fad, edit speaker: Voice) -> Text {
 
   if not craze.has_caught_on() {
     margin = craze.margin.with_noun("grain")
-    return speaker.pick("few takers", [
+
+    // This takes its turn even if it goes unsaid, so that later seasons keep their wordings.
+    slow_trade = speaker.pick("few takers", [
       "{variety} had won by {margin}, and the lake was unmoved. It had {now}.",
       "Trade in {variety} was slow, with {now}.",
       "{variety} remained a connoisseur's choice, with {now}.",
     ])
+
+    if craze.has_few_followers() { return slow_trade }
+    return "{variety} was no secret to begin with, and had {now}."
   }
 
   if craze.followers < lanes / 2 {

@@ -150,10 +150,11 @@ for seed in [*SEEDS, *GRUDGE_SEEDS]:
     orders, kept = play(seed, options)
     check_orders(orders, kept, *audit(options, orders, kept))
 
-# Random orders leave a dozen or so traditional founders. These lakes have none, one and two.
-for faithful in range(3):
-    options = ["--seed", 6, "--orders", "orders.txt"]
-    founders = register_of(1, run("--seed", 6, "--seasons", 1, "--log"))
+# Random orders leave a dozen or so traditional founders. These lakes have none, one and two, and packets
+# that were no secret.
+for faithful, seed in enumerate([20, 53, 44]):
+    options = ["--seed", seed, "--orders", "orders.txt"]
+    founders = register_of(1, run("--seed", seed, "--seasons", 1, "--log"))
     orders = {(1, name): TRADITION if at < faithful else "Rise before dawn." for at, name in enumerate(founders)}
     with open("orders.txt", "w") as file:
         file.writelines(f"{season} {name}: {directions}\n" for (season, name), directions in orders.items())

@@ -37,6 +37,8 @@ while read -r pinned options; do pin "$pinned" "$options" ''; done <<'PINS'
 882135463/3043       --seed 124 --seasons 1
 143421741/2961       --seed 129 --seasons 1
 3743043104/8418      --seed 100 --seasons 3
+2056008733/25026     --seed 122 --seasons 9
+1181060373/20048     --seed 228 --seasons 7
 PINS
 
 pin 466937906/8877 '--seed 11 --seasons 3 --orders orders.txt' \
@@ -49,6 +51,18 @@ pin 2670342486/6003 '--seed 11 --seasons 2 --orders orders.txt' \
   '2 Queenie Noonan: Rise at eight. Chase the sun east, then west. Shun the anemones. Ride the surface.\n9 Nobody Yet: Rise at eight.\n'
 pin 3858728307/12355 '--seed 11 --seasons 4 --orders orders.txt' \
   '3 Jemima Eddy: Rise before dawn.\n'
+pin 3195521390/8998 '--seed 11 --seasons 3 --orders orders.txt' \
+  '3 Mabel Parasol: Lie in until ten.\n'
+pin 259428884/9154 '--seed 11 --seasons 3 --orders orders.txt' \
+  '# Mine\r3 Mabel Parasol: Lie in until ten.\r3 Josephine Fringe: Rise before dawn.\r'
+
+# In these, no founder keeps to tradition, or only one does.
+rise_early() { sed 's/.*/1 &: Rise before dawn./'; }
+founders=$("$PROGRAM" --seed 6 --seasons 1 --log | cut -f 5 | uniq | tail -n +2)
+pin 2949060391/26819 '--seed 6 --seasons 3 --orders orders.txt' "$(echo "$founders" | rise_early)"
+pin 1753857284/5263 '--seed 6 --seasons 1 --orders orders.txt' "$(printf '%s\n' \
+  'Wilhelmina Lappet' 'Dorcas Sunderland' 'Sybil Dimple' 'Beulah Lull' 'Una Driftwood' 'Hazel Goldsworthy' \
+  'Philippa Lagoon' 'Effie Lappet' 'Yvonne Undertow' 'Petunia Eddy' 'Maud Osmose' 'Muriel Eddy' | rise_early)"
 
 # In these, an order keeps a grower alive.
 pin 2602081597/12278 '--seed 11 --seasons 4 --orders orders.txt' \
