@@ -1,10 +1,10 @@
 # Notes
 
 ## Open questions
-- Should an order keep a grower alive through earlier seasons that have no order for her? The ticket's
-  "no order to come" can be read so, but then an order for season 6 would undo a death that season 4 has
-  reported, against rule 10. For now an order keeps her for its own season alone. So she needs one for
-  each season past her time, unless she's defending a title, and one that comes after a gap is refused.
+- Do these two break rule 16? Season 11 of `--seed 919` opens "Clear skies on 16 days, and no excuses.", and
+  then blames the season, which did offer less light. Season 2 of `--seed 300` has "A bumper season for
+  anemones, with 1 sting." For now both stay as jokes, since people keep their seeds, and the owner has
+  named the only sentences that may change.
 
 ## Rules that must always hold
 1. A packet's directions are the habits that its champion really swam by, and name no shadow that fell
@@ -64,8 +64,8 @@
   next season, whether or not she gets it (rule 10).
 - A champion is said to have taken up her method for a grudge only if it changed how she swam. If the
   grudge kept her from dropping the one that she had, she is said to have stuck to it.
-- "Nobody had told" a champion of later packets only if none of them is hers. Otherwise she "had won with
-  this method before".
+- "Nobody had told" a champion of later packets only if none of them, before this season's, is hers.
+  Otherwise she "had won with this method before".
 - A revival is a win by the exact method of an earlier packet, which nobody swam by for at least two
   seasons running since that packet.
 - Without `--seasons`, the chronicle ends at the first revival in season 6 or later that isn't
@@ -83,8 +83,8 @@
   has just died, that's reported instead.
 - If she wins, except when defending, she "only did as she was told".
 - An order that waits for a title defense is still her previous order, which her next one amends.
-- An order keeps its grower alive for its season, even if it's her first. One that only stands, or has
-  waited, doesn't. She keeps her place in the register, and a grudge against her goes on.
+- An order keeps its grower alive for its own season alone, even if it's her first. One that only stands, or
+  has waited, doesn't. She keeps her place in the register, and a grudge against her goes on.
 - No hatchling is born or named for her place until she goes. The name goes to the next one to hatch
   anywhere, who takes any order in that name. Until then, such an order is refused.
 - Each report ends with a paragraph for each grower under orders, in the register's order. It says that
