@@ -44,6 +44,9 @@ pin "An upset cites a mishap that the leader has mended from" 4285683110/5431 '-
 pin "An upset cites the latest mishap before the passing" 882135463/3043 '--seed 124 --seasons 1'
 pin "An upset cites no mishap from before the lead" 143421741/2961 '--seed 129 --seasons 1'
 pin "A chart's key names the fad alone" 3743043104/8418 '--seed 100 --seasons 3'
+pin "A small fad sags in the shade" 1034458519/5453 '--seed 329 --seasons 2'
+pin "A fad is crowded out by other methods" 3151841405/18333 '--seed 1802 --seasons 6'
+pin "The season and the crowd share the blame" 2331957868/11273 '--seed 28187 --seasons 4'
 pin "Injury is blamed, and not a better season" 2056008733/25026 '--seed 122 --seasons 9'
 pin "A champion has won with her method before" 1181060373/20048 '--seed 228 --seasons 7'
 
@@ -65,6 +68,8 @@ pin "A file has a comment, spare spaces and lines out of order" 2732779246/6243 
 1 Agnes Brackish: Ride the surface. Ignore the anemones. Hold the middle of the lake. Rise before dawn.'
 pin "A file has bare CR line ends" 259428884/9154 '--seed 11 --seasons 3' \
   '# Mine\r3 Mabel Parasol: Lie in until ten.\r3 Josephine Fringe: Rise before dawn.\r'
+pin "A file has a byte-order mark and no orders" 3231171858/2716 '--seed 11 --seasons 1' \
+  '\0357\0273\0277# Not yet.\r\n\t\r\n'
 
 # Orders for the founders
 rise_early() { sed 's/.*/1 &: Rise before dawn./'; }
