@@ -5,114 +5,21 @@ It knows only what the built program, $PROGRAM, prints, and shares no code with 
 same for chronicles with orders.
 """
 import collections
-import functools
 import itertools
-import os
 import re
-import subprocess
+import sys
+
+sys.dont_write_bytecode = True
+from auditor.model import (PATCHES, SHARES, TRADITION, at_surface, departures, find_original, find_upset, followers_of,
+                           habits, harvest, light_on, offered, shaded_hours, shaded_one_another, standings, unshaded)
+from auditor.program import run
+from auditor.reader import NAME, hour_of, number, read_log, read_packets, read_reports
 
 # The last three have injuries in a better season, a second win by a bought method, and a tie in the blame.
 SEEDS = [*range(40), 122, 228, 28187]
 RARE = ["forgiven", "story: again", "story: persisted", "fad: split", "fad: injured", "fad: crowded out", "mishap: mended",
         "won before"]
-PATCHES = ["West Roots", "West Shelf", "West Basin", "West Deep", "Sunken Tree",
-           "East Deep", "East Basin", "East Shelf", "East Roots"]
-TRADITION = "Rise at eight. Chase the sun east, then west. Shun the anemones. Ride the surface."
-SKIES = {"clear": (90, 90), "blazing": (100, 100), "mist": (50, 90), "squall": (90, 45), "overcast": (65, 65)}
-SHARES = {"surface": 12, "deep": 11}
-NAME = r"([A-Z][a-z]+ [A-Z][a-z]+(?: No\. \d+)?)"
-Row = collections.namedtuple("Row", "season day hour sky grower deed patch depth above caught")
 seen = collections.Counter()
-
-
-def run(*arguments):
-    command = [os.environ["PROGRAM"], *map(str, arguments)]
-    return subprocess.run(command, check=True, capture_output=True, text=True).stdout
-
-
-def number(text):
-    return int(text.replace(",", ""))
-
-
-def hour_of(clock):
-    return 12 if clock == "noon" else int(clock[:-3]) + 12 * clock.endswith("pm")
-
-
-class Diary(list):
-    """One grower's rows for one season. It's hashed by identity, so that its habits can be cached."""
-    __hash__ = object.__hash__
-
-
-def read_log(options):
-    """Returns each grower's rows, by season and then by name, in the order of the register."""
-    habits.cache_clear()
-    log = collections.defaultdict(lambda: collections.defaultdict(Diary))
-    for line in run(*options, "--log").splitlines()[1:]:
-        season, day, hour, sky, grower, deed, patch, depth, above, caught = line.split("\t")
-        row = Row(int(season), int(day), int(hour), sky, grower, deed, patch, depth,
-                  None if above == "-" else int(above), int(caught))
-        log[row.season][row.grower].append(row)
-    return {season: dict(growers) for season, growers in log.items()}
-
-
-def harvest(rows):
-    return sum(row.caught for row in rows)
-
-
-def standings(growers):
-    """The names from first place to last. The sort is stable, so a tie goes by the register."""
-    return sorted(growers, key=lambda name: -harvest(growers[name]))
-
-
-@functools.lru_cache(maxsize=None)
-def light_on(patch, sky, hour):
-    """The glints that fall on a patch. For three hours at each end of the day, a ridge shades one shore."""
-    sun = {5: 0, 6: 850, 7: 950, 16: 950, 17: 850}.get(hour, 1000) * SKIES[sky][hour >= 12] // 100
-    from_west = PATCHES.index(patch)
-    return sun // 4 if 8 - from_west < 9 - hour or from_west < hour - 14 else sun
-
-
-def unshaded(rows):
-    return sum(light_on(row.patch, row.sky, row.hour) * SHARES[row.depth] // 100
-               for row in rows if row.deed == "basked")
-
-
-def offered(rows):
-    """What she would have caught, never shaded and never hurt. She keeps the same hours and places every day."""
-    places = {row.hour: row for row in rows if row.deed == "basked"}
-    return sum(light_on(places[row.hour].patch, row.sky, row.hour) * SHARES[places[row.hour].depth] // 100
-               for row in rows)
-
-
-@functools.lru_cache(maxsize=None)
-def habits(rows):
-    """Works out a grower's directions from nothing but where and when she was seen."""
-    basking = [row for row in rows if row.deed == "basked"]
-    (morning,) = {PATCHES.index(row.patch) for row in basking if row.hour == 10}
-    (afternoon,) = {PATCHES.index(row.patch) for row in basking if row.hour == 13}
-    (depth,) = {row.depth for row in basking}
-    rising = {5: "Rise before dawn.", 8: "Rise at eight.", 10: "Lie in until ten."}
-    sides = "WWWMMMEEE"
-
-    def landmark(shore):
-        is_seen = any(light_on(shore, "clear", hour) < light_on("Sunken Tree", "clear", hour)
-                      for hour in {row.hour for row in rows})
-        return "shadow" if is_seen else "shore"
-
-    route = {"EW": "Chase the sun east, then west.", "WE": "Turn your back on the sun.",
-             "EE": f"Hug the eastern {landmark('East Roots')}.", "WW": f"Hug the western {landmark('West Roots')}.",
-             "MM": "Hold the middle of the lake."}
-    is_bold = any(row.patch in ("West Roots", "Sunken Tree", "East Roots") for row in rows)
-    return " ".join([
-        rising[min(row.hour for row in rows)],
-        route[sides[morning] + sides[afternoon]],
-        "Ignore the anemones." if is_bold else "Shun the anemones.",
-        {"surface": "Ride the surface.", "deep": "Plant one fathom deep."}[depth],
-    ])
-
-
-def followers_of(directions, growers):
-    return [name for name, rows in growers.items() if habits(rows) == directions]
 
 
 def check_log(growers):
@@ -138,19 +45,6 @@ def check_log(growers):
             light -= row.caught
 
 
-Packet = collections.namedtuple("Packet", "number variety champion directions harvest text")
-
-
-def read_packets(chronicle):
-    inside = re.findall(r"^ {5}\S  (.{55})  \S$", chronicle, re.M)
-    packets = {}
-    for text in " ".join(" ".join(inside).split()).split("MASTIGIAS SEED CO.")[1:]:
-        found = re.search(rf"Packet No\. (\d+).* -= (.*) =- as grown by {NAME} .*"
-                          r"DIRECTIONS: (.*) YIELD: ([\d,]+) grains", text)
-        packets[int(found[1])] = Packet(int(found[1]), *found.group(2, 3, 4), number(found[5]), text)
-    return packets
-
-
 def check_boast(packet, rows):
     """She boasts of her stings if she had any, or else of her scorchings, or else of neither."""
     boast = re.search(r'grains of sugar! "(.*)" \(', packet.text)[1]
@@ -171,19 +65,6 @@ def check_packet(packet, growers):
     assert packet.champion == standings(growers)[0], packet
     check_boast(packet, rows)
     seen["packet"] += 1
-
-
-Report = collections.namedtuple("Report", "headline text prose notes")
-
-
-def read_reports(chronicle):
-    """Returns each season's report as it's typed, its prose on one line, and its footnotes by their numbers."""
-    reports = {}
-    for season, headline, text in re.findall(r"^SEASON (\d+): (.*)\n-+\n((?:.*\n)*?).*\n.*MASTIGIAS", chronicle, re.M):
-        prose, *notes = re.split(r"^ +\[\d+\] ", text, flags=re.M)
-        reports[int(season)] = Report(headline, prose, " ".join(prose.split()),
-                                      {at + 1: " ".join(note.split()) for at, note in enumerate(notes)})
-    return reports
 
 
 def check_sighting(note, log):
@@ -233,18 +114,6 @@ def check_uptake(prose, packet, was_wet, log):
     if margin := re.search(r"had won by ([\d,]+) grain", sales):
         assert number(margin[1]) == packet.harvest - harvest(last[standings(last)[1]]), prose
         seen["margin"] += 1
-
-
-def shaded_one_another(followers, growers):
-    """Whether most of those who lay above the followers in daylight were followers too."""
-    stacks = collections.defaultdict(list)
-    for row in itertools.chain(*growers.values()):
-        if row.deed == "basked" and row.hour >= 6:
-            stacks[row.day, row.hour, row.patch].append(row)
-    overhead = collections.Counter(upper.grower in followers for stack in stacks.values()
-                                   for lower in stack if lower.grower in followers
-                                   for upper in stack if upper.above < lower.above)
-    return overhead[True] > overhead[False]
 
 
 def check_blame(prose, promised, diaries, was_hard):
@@ -336,18 +205,6 @@ def check_win(prose, packet, growers):
     assert alike == 1 + (int(others[1]) if others else 0), prose
 
 
-def find_upset(growers):
-    """Returns the rival whom the champion passed, her days in front and the day, if that was an upset."""
-    totals = {}
-    for name, rows in growers.items():
-        daily = [harvest(day) for _, day in itertools.groupby(rows, key=lambda row: row.day)]
-        totals[name] = list(itertools.accumulate(daily))
-    leaders = [max(growers, key=lambda name: totals[name][day]) for day in range(28)]
-    spells = [(name, len(list(days))) for name, days in itertools.groupby(leaders)]
-    day = 29 - spells[-1][1]
-    return (*spells[-2], day) if day >= 15 and spells[-2][1] >= 5 else None
-
-
 def check_upset(prose, notes, packet, log):
     growers = log[packet.number]
     upset = find_upset(growers)
@@ -381,12 +238,6 @@ def check_upset(prose, notes, packet, log):
     else:
         assert "she was passed" not in prose, prose
     seen["upset"] += 1
-
-
-def shaded_hours(growers, over, under):
-    upper = {(row.day, row.hour): row for row in growers[over] if row.caught > 0}
-    return [when for row in growers[under] if (when := (row.day, row.hour)) in upper
-            and row.deed == "basked" and row.patch == upper[when].patch and row.above > upper[when].above]
 
 
 def check_grudges(prose, notes, season, log):
@@ -433,10 +284,6 @@ def is_told(turn, grudge, report):
     cause = rf"Season {grudge.season}, from .*: {grudge.enemy} shades {grudge.holder} for {grudge.hours} hours in all\."
     return any(wording.format(cited=f"[{cited}]", **grudge._asdict()) in report.prose
                for cited, note in report.notes.items() if re.fullmatch(cause, note) for wording in GOSSIP[turn])
-
-
-def at_surface(directions):
-    return directions.replace("Plant one fathom deep.", "Ride the surface.")
 
 
 def advance(grudge, growers, ordered):
@@ -509,15 +356,6 @@ def check_lives(log, kept):
             seen["death"] += 1
 
 
-def find_original(packet, packets, log):
-    """Returns the latest packet with the same directions, if they have since been forgotten."""
-    earlier = [each for each in packets.values() if each.number < packet.number and each.directions == packet.directions]
-    if not earlier:
-        return None
-    idle = [not followers_of(packet.directions, log[season]) for season in range(earlier[-1].number, packet.number)]
-    return earlier[-1] if any(first and second for first, second in zip(idle, idle[1:])) else None
-
-
 def check_revival(prose, notes, packet, packets, log):
     forgotten = find_original(packet, packets, log)
     assert ("*** NE" in packet.text) == ("word for word" in prose) == bool(forgotten), (forgotten, prose)
@@ -568,12 +406,6 @@ STORIES = {
     "pursued": ["{name} only took up her method to annoy {source},"],
     "persisted": ["{name} only stuck to her method to annoy {source},"],
 }
-
-
-def departures(directions, other):
-    """A shore and its shadow are one route."""
-    return [habit for habit in re.findall(r"\S[^.]*\.", directions)
-            if habit.replace("shore", "shadow") not in other.replace("shore", "shadow")]
 
 
 def true_stories(packet, since, packets, grudges, log):
@@ -646,7 +478,7 @@ def audit(options, orders=(), kept=()):
 
     `orders` has the season and grower of each order that the options give, and `kept` of each that keeps her alive.
     """
-    chronicle, log = run(*options), read_log(options)
+    chronicle, log = run(*options), read_log(run(*options, "--log"))
     packets = read_packets(chronicle)
     reports = read_reports(chronicle)
     catalog = " ".join(chronicle.split("THE BACK CATALOG")[1].upper().split())

@@ -9,7 +9,10 @@ import subprocess
 import sys
 
 sys.dont_write_bytecode = True
-from audit import NAME, TRADITION, audit, habits, harvest, read_reports, run, seen, standings, unshaded
+from audit import audit, seen
+from auditor.model import TRADITION, habits, harvest, standings, unshaded
+from auditor.program import run
+from auditor.reader import NAME, read_reports
 
 SEEDS = range(16)
 

@@ -1,0 +1,8 @@
+"""Runs the built program, $PROGRAM."""
+import os
+import subprocess
+
+
+def run(*arguments):
+    command = [os.environ["PROGRAM"], *map(str, arguments)]
+    return subprocess.run(command, check=True, capture_output=True, text=True).stdout
