@@ -9,10 +9,11 @@ import subprocess
 import sys
 
 sys.dont_write_bytecode = True
-from audit import audit, seen
+from auditor.chronicles import audit
 from auditor.model import TRADITION, habits, harvest, standings, unshaded
 from auditor.program import run
 from auditor.reader import NAME, read_reports
+from auditor.tally import seen
 
 SEEDS = range(16)
 
