@@ -11,8 +11,9 @@ import sys
 sys.dont_write_bytecode = True
 from auditor.chronicles import audit
 from auditor.model import TRADITION, habits, harvest, standings, unshaded
+from auditor.orders import order_founders, write_orders
 from auditor.program import run
-from auditor.reader import NAME, read_reports
+from auditor.reader import NAME, read_reports, register_of
 from auditor.tally import seen
 
 SEEDS = range(16)
@@ -32,10 +33,6 @@ def by_habit(directions):
     """A shore and its shadow are one route."""
     return {habit: each.replace("shore", "shadow") for habit, words in enumerate(HABITS)
             for each in words if each in directions}
-
-
-def register_of(season, log):
-    return re.findall(rf"^{season}\t1\t10\t\w+\t([^\t]+)", log[log.index(f"\n{season}\t"):], re.M)
 
 
 def check_refused(options, season, name):
@@ -157,12 +154,8 @@ for seed in [*SEEDS, *GRUDGE_SEEDS]:
 # Random orders leave a dozen or so traditional founders. These lakes have none, one and two, and packets
 # that were no secret.
 for faithful, seed in enumerate([20, 53, 44]):
-    options = ["--seed", seed, "--orders", "orders.txt"]
-    founders = register_of(1, run("--seed", seed, "--seasons", 1, "--log"))
-    orders = {(1, name): TRADITION if at < faithful else "Rise before dawn." for at, name in enumerate(founders)}
-    with open("orders.txt", "w") as file:
-        file.writelines(f"{season} {name}: {directions}\n" for (season, name), directions in orders.items())
-    check_orders(orders, set(), *audit(options, orders))
+    orders = order_founders(seed, faithful)
+    check_orders(orders, set(), *audit(["--seed", seed, *write_orders(orders)], orders))
 
 # A check that never ran has shown nothing.
 print(seen)

@@ -6,19 +6,23 @@ around them. A wording that isn't listed here fails, so a new one has to say wha
 """
 import collections
 import itertools
-import os
 import random
 import re
-import subprocess
 import sys
 import types
+
+sys.dont_write_bytecode = True
+from auditor.model import departures
+from auditor.orders import order_founders, register_without_orders, write_orders
+from auditor.program import run
+from auditor.reader import NAME, read_packets
 
 SEEDS = [*range(1000), 28187]  # The last has a tie in the blame.
 ORDERED_SEEDS = range(100)
 FOUNDER_SEEDS = range(48)
-BLANKS = {"NAME": r"([A-Z][a-z']+ [A-Z][a-z]+(?: No\. \d+)?)", "GIVEN": r"[A-Z][a-z]+", "N": r"(\d+(?:,\d{3})*)",
-          "NTH": r"\d+(?:st|nd|rd|th)", "CITE": r"\[\d+\]", "WHEN": r"(?:this season|in season \d+)",
-          "HABIT": r'"([^".]*)\."', "METHOD": r"(?:[^.]+\. ){3}[^.]+"}
+BLANKS = {"NAME": NAME, "GIVEN": r"[A-Z][a-z]+", "N": r"(\d+(?:,\d{3})*)", "NTH": r"\d+(?:st|nd|rd|th)",
+          "CITE": r"\[\d+\]", "WHEN": r"(?:this season|in season \d+)", "HABIT": r'"([^".]*\.)"',
+          "METHOD": r"(?:[^.]+\. ){3}[^.]+"}
 
 
 def pattern_of(wording, flags):
@@ -40,11 +44,9 @@ def caught_on(season, *_):
     return season.followers > max(season.last.school, 8)
 
 
-def departures(season, variety):
-    """A shore and its shadow are one route."""
-    own, other = ({habit.replace("shore", "shadow") for habit in habits}
-                  for habits in (season.habits, season.packets[variety.upper()]))
-    return len(own - other)
+def habits_unlike(season, variety):
+    """How many of the champion's habits aren't those of an earlier packet."""
+    return len(departures(season.directions, season.packets[variety.upper()]))
 
 
 def earlier(season):
@@ -117,19 +119,19 @@ PROSE = [
           "NAME changed nothing and won again, which is thought to be in poor taste."),
     *when(lambda season, name, variety: champions_since(season, variety) and name not in champions_since(season, variety),
           "Nobody had told NAME that there had been packets since NAME."),
-    *when(lambda season, name: any((each.champion, each.habits) == (name, season.habits) for each in earlier(season)),
+    *when(lambda season, name: (name, season.directions) in [(each.champion, each.directions) for each in earlier(season)],
           "NAME had won with this method before, and saw no reason to change it."),
-    *when(lambda season, name, variety: departures(season, variety) == 0,
+    *when(lambda season, name, variety: habits_unlike(season, variety) == 0,
           "NAME bought NAME in good faith, and made it work.",
           "NAME took up NAME WHEN, and was too idle to give it up.",
           "NAME was still growing NAME, to the embarrassment of her friends.",
           "NAME found an old NAME packet in the mangrove roots WHEN, and scraped off the label.",
           "NAME says that her method came in a dream. She was seen WHEN with a muddy packet of NAME."),
-    *when(lambda season, name, variety: departures(season, variety) >= 3,
+    *when(lambda season, name, variety: habits_unlike(season, variety) >= 3,
           "NAME read the NAME packet WHEN, and did otherwise on principle.",
           "NAME has been contradicting NAME, and calls it a philosophy.",
           "Then there was NAME, still making a point about NAME."),
-    *when(lambda season, name, habit: habit in season.habits,
+    *when(lambda season, name, habit: habit in re.findall(r"\S[^.]*\.", season.directions),
           "NAME changed one habit WHEN, and was laughed at for it: HABIT",
           "Meanwhile there was NAME, who WHEN had an idea: HABIT",
           "NAME can't leave a method alone. Her amendment WHEN: HABIT",
@@ -154,7 +156,7 @@ PROSE = [
           "Nobody has ever seen anything like NAME CITE.", "NAME is hailed as a complete break with the past CITE.",
           "The judges call NAME the first new idea in years CITE.",
           "That was given up in season N CITE, and lay forgotten for N seasons."),
-    *when(lambda season, variety, *_: departures(season, variety) == 0,
+    *when(lambda season, variety, *_: habits_unlike(season, variety) == 0,
           "It is, word for word, NAME, with which NAME won season N.",
           "It is, word for word, NAME, with which she herself won season N."),
 
@@ -198,59 +200,45 @@ PROSE = [
 KEY = ["O the fad", "@ this season's champion", ". others"]
 
 
-def run(seed, *options):
-    command = [os.environ["PROGRAM"], "--seed", str(seed), *options]
-    return subprocess.run(command, check=True, capture_output=True, text=True).stdout
-
-
-def register(seed, season):
-    return re.findall(rf"^{season}\t1\t10\t\w+\t([^\t]+)", run(seed, "--seasons", str(season), "--log"), re.M)
-
-
-def give_orders(seed):
-    """Sends some of season 3's growers one way, from a few of them to the whole lake. Returns their names.
+def order_one_way(seed):
+    """Sends some of season 3's growers one way, from a few of them to the whole lake.
 
     In every other lake the order is given again in season 4, which keeps any whose time is up.
     """
     rng = random.Random(seed)
-    names = rng.sample(register(seed, 3), rng.choice([3, 18, 36]))
+    names = rng.sample(register_without_orders(seed, 3), rng.choice([3, 18, 36]))
     order = rng.choice(["Lie in until ten.", "Hold the middle of the lake.", "Ignore the anemones.",
                         "Rise before dawn. Hug the eastern shadow. Shun the anemones. Plant one fathom deep."])
-    with open("orders.txt", "w") as file:
-        file.writelines(f"{season} {name}: {order}\n" for name in names for season in range(3, 4 + seed % 2))
-    return names
+    return {(season, name): order for name in names for season in range(3, 4 + seed % 2)}
 
 
-def order_founders(seed):
-    """Has from none to 11 of the founders keep to tradition, and the rest rise early. Returns their names."""
-    names = register(seed, 1)
-    tradition = "Rise at eight. Chase the sun east, then west. Shun the anemones. Ride the surface."
-    with open("orders.txt", "w") as file:
-        file.writelines(f"1 {name}: {tradition if at < seed % 12 else 'Rise before dawn.'}\n"
-                        for at, name in enumerate(names))
-    return names
+def lakes():
+    """Yields each lake's description, seed and orders."""
+    for seed in SEEDS:
+        yield f"seed {seed}", seed, {}
+    for seed in ORDERED_SEEDS:
+        yield f"seed {seed} after order_one_way", seed, order_one_way(seed)
+    for seed in FOUNDER_SEEDS:
+        yield f"seed {seed} after order_founders", seed, order_founders(seed, faithful=seed % 12)
 
 
-def read_seasons(seed, write_orders):
+def read_seasons(seed, orders):
     """Yields each season. `school` is how many swam as its champion did, and `followers` as the last one had."""
-    ordered = write_orders(seed) if write_orders else []
-    chronicle = run(seed, "--orders", "orders.txt") if write_orders else run(seed)
-    last, packets = None, {}
-    for text in re.split(r"^SEASON \d+: ", chronicle.split("THE BACK CATALOG")[0], flags=re.M)[1:]:
+    chronicle = run("--seed", seed, *(write_orders(orders) if orders else []))
+    texts = re.split(r"^SEASON \d+: ", chronicle.split("THE BACK CATALOG")[0], flags=re.M)[1:]
+    last, packets, ordered = None, {}, {name for _, name in orders}
+    for text, packet in zip(texts, read_packets(chronicle).values(), strict=True):
         # Charts, footnotes and packets are indented.
         headline, _, *lines = re.findall(r"^\S.*", text, re.M)
         prose = " ".join(lines)
-        packet = " ".join(" ".join(re.findall(r"^ {5}\S  (.{55})  \S$", text, re.M)).split())
-        variety, champion, directions = re.search(
-            rf"-= (.*) =- as grown by {BLANKS['NAME']} .*DIRECTIONS: (.*)\. YIELD", packet).groups()
         chart = re.search(r"^  W ~+ E\n((?:.*\n)*?)    Day \d+, [^.]*\.  (.*)", text, re.M)
         others = re.search(r"(\d+) others? swam that way", prose.replace("Just one", "1"))
         last = types.SimpleNamespace(
-            headline=headline, prose=prose, champion=champion, habits=set(directions.split(". ")), last=last,
+            headline=headline, prose=prose, champion=packet.champion, directions=packet.directions, last=last,
             school=1 + int(others[1] if others else 0), followers=int(re.search(r"(\d+) growers?\b", prose)[1]),
-            defender=last and last.champion, variety=variety, packets=packets, chart=chart, ordered=ordered)
+            defender=last and last.champion, variety=packet.variety, packets=packets, chart=chart, ordered=ordered)
         yield last
-        packets[variety] = last.habits
+        packets[packet.variety] = packet.directions
 
 
 used, false = set(), collections.defaultdict(list)
@@ -279,10 +267,9 @@ def check_key(chart, where):
         false[key].append(where)
 
 
-LAKES = [(SEEDS, None), (ORDERED_SEEDS, give_orders), (FOUNDER_SEEDS, order_founders)]
-for seed, write_orders in [(seed, write_orders) for seeds, write_orders in LAKES for seed in seeds]:
-    for number, season in enumerate(read_seasons(seed, write_orders), 1):
-        where = f"seed {seed}{f' after {write_orders.__name__}' if write_orders else ''}, season {number}"
+for lake, seed, orders in lakes():
+    for number, season in enumerate(read_seasons(seed, orders), 1):
+        where = f"{lake}, season {number}"
         check(season.headline, HEADLINES, season, where)
         check(season.prose, PROSE, season, where)
         if season.chart:

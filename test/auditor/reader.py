@@ -4,7 +4,8 @@ import re
 
 from .model import Diary, Row, habits
 
-NAME = r"([A-Z][a-z]+ [A-Z][a-z]+(?: No\. \d+)?)"
+# The name of a grower or a variety, such as "Mabel Parasol No. 2" or "Sluggard's Glory".
+NAME = r"([A-Z][a-z']+ [A-Z][a-z]+(?: No\. \d+)?)"
 Packet = collections.namedtuple("Packet", "number variety champion directions harvest text")
 Report = collections.namedtuple("Report", "headline text prose notes")
 
@@ -27,6 +28,11 @@ def read_log(text):
                   None if above == "-" else int(above), int(caught))
         log[row.season][row.grower].append(row)
     return {season: dict(growers) for season, growers in log.items()}
+
+
+def register_of(season, text):
+    """A season's growers in the log's order, without reading all of it. Everyone is up at ten on the first day."""
+    return re.findall(rf"^{season}\t1\t10\t\w+\t([^\t]+)", text[text.index(f"\n{season}\t"):], re.M)
 
 
 def read_packets(chronicle):
