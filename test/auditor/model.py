@@ -10,6 +10,13 @@ import re
 PATCHES = ["West Roots", "West Shelf", "West Basin", "West Deep", "Sunken Tree",
            "East Deep", "East Basin", "East Shelf", "East Roots"]
 TRADITION = "Rise at eight. Chase the sun east, then west. Shun the anemones. Ride the surface."
+HABITS = [
+    ["Rise before dawn.", "Rise at eight.", "Lie in until ten."],
+    ["Chase the sun east, then west.", "Turn your back on the sun.", "Hold the middle of the lake.",
+     "Hug the eastern shadow.", "Hug the eastern shore.", "Hug the western shadow.", "Hug the western shore."],
+    ["Shun the anemones.", "Ignore the anemones."],
+    ["Ride the surface.", "Plant one fathom deep."],
+]
 SKIES = {"clear": (90, 90), "blazing": (100, 100), "mist": (50, 90), "squall": (90, 45), "overcast": (65, 65)}
 SHARES = {"surface": 12, "deep": 11}
 Row = collections.namedtuple("Row", "season day hour sky grower deed patch depth above caught")
@@ -86,6 +93,12 @@ def departures(directions, other):
             if habit.replace("shore", "shadow") not in other.replace("shore", "shadow")]
 
 
+def by_habit(directions):
+    """A shore and its shadow are one route."""
+    return {habit: each.replace("shore", "shadow") for habit, words in enumerate(HABITS)
+            for each in words if each in directions}
+
+
 def at_surface(directions):
     return directions.replace("Plant one fathom deep.", "Ride the surface.")
 
@@ -127,3 +140,15 @@ def find_original(packet, packets, log):
         return None
     idle = [not followers_of(packet.directions, log[season]) for season in range(earlier[-1].number, packet.number)]
     return earlier[-1] if any(first and second for first, second in zip(idle, idle[1:])) else None
+
+
+def register_after(last, unordered, kept):
+    """Returns a season's register, and the hatchlings who are left unborn.
+
+    `last` is the register of the season before, and `unordered` is what this one's would be if it had no orders. Those
+    who are `kept` stay in their own places, and the other places go to the first of the hatchlings.
+    """
+    hatchlings = [name for name in unordered if name not in last]
+    stayers = {name for name in last if name in unordered or name in kept}
+    register = [name if name in stayers else hatchlings.pop(0) for name in last or unordered]
+    return register, hatchlings
