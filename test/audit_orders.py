@@ -10,12 +10,16 @@ from auditor.orders import order_founders, write_orders
 from auditor.player import Player
 from auditor.program import run
 from auditor.reader import read_reports, register_of
-from auditor.tally import seen
+from auditor.tally import check_lakes, seen
 
 SEEDS = range(16)
 
 # Random orders seldom keep a party to a grudge alive. These lakes have such deaths, and get no other orders.
 GRUDGE_SEEDS = [37, 58, 67, 71, 168, 170]
+
+# Random orders leave a dozen or so traditional founders. These lakes are told to have none, one and two, and have
+# packets that were no secret.
+FAITHFUL_FOUNDERS = {20: 0, 53: 1, 44: 2}
 
 
 def tell(seed, seasons, player):
@@ -55,26 +59,22 @@ def play(seed, player):
     return kept
 
 
-def audit_with(seed, options, orders, kept=()):
+def audit_lake(seed):
+    if seed in FAITHFUL_FOUNDERS:
+        orders, kept = order_founders(seed, FAITHFUL_FOUNDERS[seed]), set()
+        options = write_orders(orders)
+    else:
+        player = Player(seed, only_keeps_grudges=seed in GRUDGE_SEEDS)
+        kept = play(seed, player)
+        orders, options = player.orders, player.write()
     check_orders(orders, kept, *audit(["--seed", seed, *options], orders, kept))
 
 
-for seed in [*SEEDS, *GRUDGE_SEEDS]:
-    print("seed", seed, end=" ")
-    player = Player(seed, only_keeps_grudges=seed in GRUDGE_SEEDS)
-    kept = play(seed, player)
-    audit_with(seed, player.write(), player.orders, kept)
-
-# Random orders leave a dozen or so traditional founders. These lakes have none, one and two, and packets
-# that were no secret.
-for faithful, seed in enumerate([20, 53, 44]):
-    orders = order_founders(seed, faithful)
-    audit_with(seed, write_orders(orders), orders)
-
-# A check that never ran has shown nothing.
-print(seen)
-for kind in ["order: new", "order: first", "order: amended", "order waits", "defends as ordered", "past orders",
-             "story: ordered", "dropped", "nursed", "repaid", "robbed", "betrayed", "upset", "revival",
-             "kept: first", "kept: amended", "kept again", "kept holder", "kept enemy", "refused: unborn",
-             "refused: too late", "no secret"]:
-    assert seen[kind] >= 5, kind
+if __name__ == "__main__":
+    total = check_lakes(audit_lake, [*SEEDS, *GRUDGE_SEEDS, *FAITHFUL_FOUNDERS])
+    print(total)
+    for kind in ["order: new", "order: first", "order: amended", "order waits", "defends as ordered", "past orders",
+                 "story: ordered", "dropped", "nursed", "repaid", "robbed", "betrayed", "upset", "revival",
+                 "kept: first", "kept: amended", "kept again", "kept holder", "kept enemy", "refused: unborn",
+                 "refused: too late", "no secret"]:
+        assert total[kind] >= 5, kind

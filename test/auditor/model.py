@@ -23,12 +23,35 @@ Row = collections.namedtuple("Row", "season day hour sky grower deed patch depth
 
 
 class Diary(list):
-    """One grower's rows for one season. It's hashed by identity, so that its habits can be cached."""
-    __hash__ = object.__hash__
+    """One grower's rows for one season, and what has been worked out from them."""
+
+    def __init__(self):
+        super().__init__()
+        self.answers = {}
 
 
+def once_per_diary(work_out):
+    """The checks ask the same of a diary many times over."""
+    @functools.wraps(work_out)
+    def remembered(rows):
+        if work_out not in rows.answers:
+            rows.answers[work_out] = work_out(rows)
+        return rows.answers[work_out]
+    return remembered
+
+
+@once_per_diary
 def harvest(rows):
     return sum(row.caught for row in rows)
+
+
+@once_per_diary
+def totals(rows):
+    """What she had caught by the end of each day, from day 0."""
+    daily = [0] * 29
+    for row in rows:
+        daily[row.day] += row.caught
+    return list(itertools.accumulate(daily))
 
 
 def standings(growers):
@@ -56,7 +79,7 @@ def offered(rows):
                for row in rows)
 
 
-@functools.lru_cache(maxsize=None)
+@once_per_diary
 def habits(rows):
     """Works out a grower's directions from nothing but where and when she was seen."""
     basking = [row for row in rows if row.deed == "basked"]
@@ -123,11 +146,7 @@ def shaded_hours(growers, over, under):
 
 def find_upset(growers):
     """Returns the rival whom the champion passed, her days in front and the day, if that was an upset."""
-    totals = {}
-    for name, rows in growers.items():
-        daily = [harvest(day) for _, day in itertools.groupby(rows, key=lambda row: row.day)]
-        totals[name] = list(itertools.accumulate(daily))
-    leaders = [max(growers, key=lambda name: totals[name][day]) for day in range(28)]
+    leaders = [max(growers, key=lambda name: totals(growers[name])[day]) for day in range(1, 29)]
     spells = [(name, len(list(days))) for name, days in itertools.groupby(leaders)]
     day = 29 - spells[-1][1]
     return (*spells[-2], day) if day >= 15 and spells[-2][1] >= 5 else None

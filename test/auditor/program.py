@@ -5,4 +5,4 @@ import subprocess
 
 def run(*arguments):
     command = [os.environ["PROGRAM"], *map(str, arguments)]
-    return subprocess.run(command, check=True, capture_output=True, text=True).stdout
+    return subprocess.run(command, check=True, capture_output=True).stdout.decode()

@@ -2,7 +2,7 @@
 import collections
 import re
 
-from .model import Diary, Row, habits
+from .model import Diary, Row
 
 # The name of a grower or a variety, such as "Mabel Parasol No. 2" or "Sluggard's Glory".
 NAME = r"([A-Z][a-z']+ [A-Z][a-z]+(?: No\. \d+)?)"
@@ -20,7 +20,6 @@ def hour_of(clock):
 
 def read_log(text):
     """Returns each grower's rows, by season and then by name, in the order of the register."""
-    habits.cache_clear()
     log = collections.defaultdict(lambda: collections.defaultdict(Diary))
     for line in text.splitlines()[1:]:
         season, day, hour, sky, grower, deed, patch, depth, above, caught = line.split("\t")
@@ -32,7 +31,7 @@ def read_log(text):
 
 def register_of(season, text):
     """A season's growers in the log's order, without reading all of it. Everyone is up at ten on the first day."""
-    return re.findall(rf"^{season}\t1\t10\t\w+\t([^\t]+)", text[text.index(f"\n{season}\t"):], re.M)
+    return re.findall(rf"\n{season}\t1\t10\t\w+\t([^\t]+)", text)
 
 
 def read_packets(chronicle):

@@ -1,7 +1,7 @@
 """Upsets, revivals and headlines. The model finds them for itself, so one that goes untold is noticed."""
 import re
 
-from ..model import find_original, find_upset, habits, harvest
+from ..model import find_original, find_upset, habits, totals
 from ..reader import NAME
 from ..tally import seen
 from .swimming import check_sighting
@@ -15,7 +15,7 @@ def check_upset(prose, notes, packet, log):
         return
 
     def caught(name, first_day, last_day):
-        return harvest(row for row in growers[name] if first_day <= row.day <= last_day)
+        return totals(growers[name])[last_day] - totals(growers[name])[first_day - 1]
 
     def leads(name, day):
         return caught(name, 1, day) == max(caught(other, 1, day) for other in growers)

@@ -11,7 +11,8 @@ def check_refused(options, line, name):
     try:
         run(*options)
     except subprocess.CalledProcessError as refusal:
-        assert (refusal.returncode, refusal.stdout) == (2, "") and f"line {line}: {name} " in refusal.stderr, refusal
+        assert (refusal.returncode, refusal.stdout) == (2, b""), refusal
+        assert f"line {line}: {name} " in refusal.stderr.decode(), refusal.stderr
     else:
         raise AssertionError(f"an order for {name} was taken, with {options}")
 
