@@ -1,5 +1,6 @@
 // The back catalog that closes the chronicle: what each packet promised, and what it then grew.
 import ./fad { Fad }
+import ./layout
 import ./packet { Packet }
 
 pub type Catalog { rows: Text = "", on_sale: Packet? = none }
@@ -26,7 +27,8 @@ pub fn Catalog.add(edit self, packet: Packet, previous: Fad?) {
 
 pub fn Catalog.typed(self) -> Text {
   latest = @on_sale else panic("a chronicle has at least one season")
+  title = layout.heading("The back catalog")
   heading = row("No.", "Variety", "Promised", "Sown by", "Each grew")
-  "THE BACK CATALOG\n----------------\n\n{heading}{@rows}{packet_row(latest, "you?", "")}".trim_end()
+  "{title}\n{heading}{@rows}{packet_row(latest, "you?", "")}".trim_end()
     + "\n\n{latest.variety} is on sale now. It cannot fail.\n"
 }

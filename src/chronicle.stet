@@ -3,6 +3,7 @@ import random
 import ./catalog { Catalog }
 import ./contest { Round }
 import ./history { History, News }
+import ./layout { page_width }
 import ./logbook
 import ./orders { Orders }
 import ./report
@@ -69,11 +70,11 @@ pub fn rehearse(seed: Int, seasons: Seasons?, orders: Orders) uses nothing {
 }
 
 fn masthead(seed: Int, orders: Orders) -> Text {
-  rule = "=".repeat(report.width)
-  title = voice.center("PRIZE GROWERS OF JELLYFISH LAKE", report.width)
+  rule = "=".repeat(page_width)
+  title = layout.center("PRIZE GROWERS OF JELLYFISH LAKE", page_width)
   proviso = if orders.is_empty() { "" } else { ", with orders" }
-  edition = voice.center("A true record. Seed {seed}{proviso}", report.width)
-  preface = report.paragraph(
+  edition = layout.center("A true record. Seed {seed}{proviso}", page_width)
+  preface = layout.paragraph(
     "Every golden jellyfish keeps a garden of algae inside her, and swims wherever she thinks it "
       + "will get the most sun. A glint of light makes a grain of sugar. Each season lasts "
       + "{season.days} days, and whoever grows the most gets a seed packet, on which she tells "

@@ -8,7 +8,21 @@ import ./season
 // A method with no more followers than this is no craze.
 const few_followers = 8
 
-pub type Verdict = held | weathered | split | injured | sagged | collapsed
+// How a packet sold, going by how many swim by its method.
+pub type Sales =
+  | slow       // Few do.
+  | no_secret  // More than a few do, but at least as many did before.
+  | brisk      // It has caught on.
+  | sold_out   // It has caught on with half of the lake or more.
+
+// What came of a packet's promise, and what was to blame if its followers fell short.
+pub type Verdict =
+  | held       // They grew 90 percent of it or more.
+  | weathered  // A hard season cost them more than shade did.
+  | split      // A hard season cost them just what shade did.
+  | injured    // Shade wasn't the worst of it, and the season is no excuse.
+  | sagged     // Shade cost them most, but left them two thirds of it.
+  | collapsed  // Shade cost them most, and left them less.
 
 pub data Fad {
   packet: Packet,
@@ -99,9 +113,13 @@ pub fn Fad.new(last: Round, round: Round) -> Fad {
   }
 }
 
-pub fn Fad.has_few_followers(self) -> Bool { @followers <= few_followers }
+fn sales(followers_before: Int, followers: Int) -> Sales {
+  if followers <= few_followers { return :slow }
+  if followers <= followers_before { return :no_secret }
+  if followers < contest.lanes / 2 { :brisk } else { :sold_out }
+}
 
-pub fn Fad.has_caught_on(self) -> Bool { @followers > max(@followers_before, few_followers) }
+pub fn Fad.sales(self) -> Sales { sales(@followers_before, @followers) }
 
 // Compares the followers' harvest with the promise, and blames shade only if it did the most harm.
 pub fn verdict(promised: Size, harvest: Size, unshaded: Size, is_hard_season: Bool) -> Verdict {
@@ -117,14 +135,32 @@ pub fn verdict(promised: Size, harvest: Size, unshaded: Size, is_hard_season: Bo
   claim if result == :injured { lost_otherwise > 0 and lost_otherwise >= lost_to_shade }
 
   if harvest * 10 >= promised * 9 { return :held }
-  if unshaded - harvest <= promised - unshaded and not is_hard_season { return :injured }
-  if unshaded - harvest < promised - unshaded { return :weathered }
-  if unshaded - harvest == promised - unshaded { return :split }
-  if harvest * 3 >= promised * 2 { :sagged } else { :collapsed }
+
+  // The claims work these out for themselves, so that a slip here can't change them too.
+  cost_of_shade = unshaded - harvest
+  cost_of_all_else = promised - unshaded
+  if cost_of_shade > cost_of_all_else {
+    if harvest * 3 >= promised * 2 { :sagged } else { :collapsed }
+  } else if is_hard_season {
+    if cost_of_shade == cost_of_all_else { :split } else { :weathered }
+  } else {
+    :injured
+  }
 }
 
 pub fn Fad.verdict(self) -> Verdict {
   verdict(@packet.harvest, @harvest, @unshaded, @is_hard_season)
+}
+
+test sales {
+  1, 8   => :slow
+  20, 8  => :slow
+  9, 9   => :no_secret
+  36, 34 => :no_secret
+  8, 9   => :brisk
+  1, 17  => :brisk
+  1, 18  => :sold_out
+  35, 36 => :sold_out
 }
 
 test verdict {

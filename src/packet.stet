@@ -1,6 +1,7 @@
 // A champion's seed packet. All that it says of her growing is read from her diary.
 import ./diary { Diary }
 import ./habits { Method }
+import ./layout
 import ./picture
 import ./voice { Voice }
 
@@ -109,7 +110,7 @@ fn Border.frame(self, lines: [Text]) -> Text {
 }
 
 fn centered(text: Str) -> List<Text> {
-  voice.wrap(text, picture.width).map(line => voice.center(line, picture.width))
+  layout.wrap(text, picture.width).map(line => layout.center(line, picture.width))
 }
 
 // `original` is the forgotten packet that had the same directions, if there was one.
@@ -123,7 +124,7 @@ pub fn Packet.typed(self, original: Packet?, edit speaker: Voice) -> Text {
   lines.push("")
   lines.append(picture.draw(@method))
   lines.push("")
-  lines.append(voice.wrap("DIRECTIONS: {@method.directions()}", picture.width))
+  lines.append(layout.wrap("DIRECTIONS: {@method.directions()}", picture.width))
   lines.push("YIELD: {@harvest.with_commas()} grains of sugar!")
   lines.push("")
   lines.append(centered("\"{@boast(edit speaker)}\""))

@@ -6,36 +6,11 @@ import ./event
 import ./fad { Fad }
 import ./grudge { Development }
 import ./history { News }
+import ./layout { Footnotes, paragraph }
 import ./names { familiar }
 import ./upset { Upset }
 import ./voice { Voice }
 import ./habits
-
-pub const width = 72
-
-// Collects the events that a report cites, to print as its footnotes.
-type Footnotes { notes: List<Text> = [] }
-
-fn Footnotes.cite(edit self, note: Str) -> Text {
-  @notes.push_unique(note)
-  "[{1 + (@notes.find_where(each => each == note) else panic("it was just added"))}]"
-}
-
-fn Footnotes.typed(self) -> Text {
-  var text = ""
-  for at, note in @notes {
-    for row, line in voice.wrap(note, width - 6) {
-      text.add((if row == 0 { "[{at + 1}] " } else { "" }).pad_start(6) + line + "\n")
-    }
-  }
-
-  text
-}
-
-// A citation stays on the line of the word before it.
-pub fn paragraph(text: Str) -> Text {
-  voice.wrap(text.replace(" [", "_["), width).join("\n").replace("_[", " [") + "\n"
-}
 
 fn ordinal(number: Int) -> Text {
   suffix = match if 11 <= number % 100 <= 13 { 0 } else { number % 10 } {
@@ -48,6 +23,8 @@ fn ordinal(number: Int) -> Text {
   "{number}{suffix}"
 }
 
+// "No excuses" and "a bumper season" are jokes, so they may be said of a season that's then blamed,
+// or that had one sting.
 fn weather(round: Round, edit speaker: Voice) -> Text {
   climate = round.season.climate
   days = round.season.skies.count(sky => sky == climate.usual).with_noun("day")
@@ -79,6 +56,17 @@ fn opening(round: Round) -> Text {
   }
 }
 
+fn slow_trade(craze: Fad, edit speaker: Voice) -> Text {
+  variety = craze.packet.variety
+  now = craze.followers.with_noun("grower")
+  margin = craze.margin.with_noun("grain")
+  speaker.pick("few takers", [
+    "{variety} had won by {margin}, and the lake was unmoved. It had {now}.",
+    "Trade in {variety} was slow, with {now}.",
+    "{variety} remained a connoisseur's choice, with {now}.",
+  ])
+}
+
 fn uptake(craze: Fad, edit speaker: Voice) -> Text {
   variety = craze.packet.variety
   now = craze.followers.with_noun("grower")
@@ -87,64 +75,33 @@ fn uptake(craze: Fad, edit speaker: Voice) -> Text {
     return "Last season's rain pulped most of the {variety} packets, and the method had {now}."
   }
 
-  if not craze.has_caught_on() {
-    margin = craze.margin.with_noun("grain")
-
-    // This takes its turn even if it goes unsaid, so that later seasons keep their wordings.
-    slow_trade = speaker.pick("few takers", [
-      "{variety} had won by {margin}, and the lake was unmoved. It had {now}.",
-      "Trade in {variety} was slow, with {now}.",
-      "{variety} remained a connoisseur's choice, with {now}.",
-    ])
-
-    if craze.has_few_followers() { return slow_trade }
-    return "{variety} was no secret to begin with, and had {now}."
-  }
-
-  if craze.followers < lanes / 2 {
-    return speaker.pick("some takers", [
+  match craze.sales() {
+    :slow => slow_trade(craze, edit speaker)
+    :no_secret => {
+      // Slow trade takes its turn though it goes unsaid, so that later seasons keep their wordings.
+      _ = slow_trade(craze, edit speaker)
+      "{variety} was no secret to begin with, and had {now}."
+    }
+    :brisk => speaker.pick("some takers", [
       "{variety} caught on with {now}, up from {before}.",
       "The smart set took up {variety}, and the smart set was {now}.",
       "{variety} sold briskly, and went from {before} to {now}.",
     ])
+    :sold_out => speaker.pick("uptake", [
+      "Everybody had read about {variety}. It went from {before} to {now} overnight.",
+      "{variety} sold out. Where there had been {before}, there were now {now}, each sure of an edge.",
+      "{variety} was all the rage: {now} swore by it, up from {before}.",
+      "The {variety} packet went from tentacle to tentacle, until {now} had the secret to themselves.",
+      "No fewer than {now} decided, quite independently, on {variety}.",
+    ])
   }
-
-  speaker.pick("uptake", [
-    "Everybody had read about {variety}. It went from {before} to {now} overnight.",
-    "{variety} sold out. Where there had been {before}, there were now {now}, each sure of an edge.",
-    "{variety} was all the rage: {now} swore by it, up from {before}.",
-    "The {variety} packet went from tentacle to tentacle, until {now} had the secret to themselves.",
-    "No fewer than {now} decided, quite independently, on {variety}.",
-  ])
 }
 
-fn outcome(craze: Fad, edit notes: Footnotes, edit speaker: Voice) -> Text {
-  promised = craze.packet.harvest.with_commas()
-  harvest = craze.harvest.with_commas()
-  (grew, they) = if craze.followers == 1 {
-    ("its one grower got", "she")
-  } else {
-    ("its growers averaged", "they")
-  }
-
-  figures = "Promised {promised} grains, {grew} {harvest}."
-  verdict = craze.verdict()
-  if verdict == :held { return "{figures} For once, the advice was sound." }
-  if verdict == :split {
-    return "{figures} The season and the crowd were equally to blame."
-  }
-
-  if verdict == :weathered {
-    return "{figures} It was the season's fault more than the crowd's."
-  }
-
-  if verdict == :injured {
-    return "{figures} There was light enough, but too much time was lost to injury."
-  }
-
+// The scene at the followers' worst crush, when shade is to blame.
+fn crowding(craze: Fad, edit notes: Footnotes, edit speaker: Voice) -> Text {
   crush = craze.crush else panic("shade only costs a grower who basks")
   cited = notes.cite(crush.note())
-  scene = if verdict == :sagged {
+  if craze.verdict() == :sagged {
     speaker.pick("sagged", ["It got snug {cited}.", "There was some jostling {cited}."])
   } else if not craze.shaded_one_another {
     "Other methods wanted the same water {cited}."
@@ -158,8 +115,28 @@ fn outcome(craze: Fad, edit notes: Footnotes, edit speaker: Voice) -> Text {
       "Those at the bottom heard that the weather was lovely {cited}.",
     ])
   }
+}
 
-  "{scene} {figures} Unshaded, {they} would have had {craze.unshaded.with_commas()}."
+fn outcome(craze: Fad, edit notes: Footnotes, edit speaker: Voice) -> Text {
+  promised = craze.packet.harvest.with_commas()
+  harvest = craze.harvest.with_commas()
+  (grew, they) = if craze.followers == 1 {
+    ("its one grower got", "she")
+  } else {
+    ("its growers averaged", "they")
+  }
+
+  figures = "Promised {promised} grains, {grew} {harvest}."
+  match craze.verdict() {
+    :held => "{figures} For once, the advice was sound."
+    :weathered => "{figures} It was the season's fault more than the crowd's."
+    :split => "{figures} The season and the crowd were equally to blame."
+    :injured => "{figures} There was light enough, but too much time was lost to injury."
+    :sagged | :collapsed => {
+      scene = crowding(craze, edit notes, edit speaker)
+      "{scene} {figures} Unshaded, {they} would have had {craze.unshaded.with_commas()}."
+    }
+  }
 }
 
 fn authors_fate(craze: Fad, edit speaker: Voice) -> Text {
@@ -385,7 +362,7 @@ fn headline(round: Round, news: News, edit speaker: Voice) -> Text {
   if news.upset is some(turn) { return "{turn.passing.leader} pipped" }
   if craze.verdict() != :collapsed { return "{round.packet.champion} takes the prize" }
   if not craze.shaded_one_another { return "{variety} crowded out" }
-  if not craze.has_caught_on() { return "{variety} goes dark" }
+  if craze.sales() is :slow | :no_secret { return "{variety} goes dark" }
   speaker.pick("headline", [
     "The {variety} craze",
     "Too much {variety}",
@@ -395,9 +372,9 @@ fn headline(round: Round, news: News, edit speaker: Voice) -> Text {
 }
 
 pub fn typed(round: Round, news: News, edit speaker: Voice) -> Text {
-  var notes = Footnotes {}
-  title = "Season {round.number}: {headline(round, news, edit speaker)}".upper_ascii()
-  var blocks: List<Text> = ["{title}\n{"-".repeat(title.size)}\n"]
+  var notes = Footnotes()
+  title = "Season {round.number}: {headline(round, news, edit speaker)}"
+  var blocks: List<Text> = [layout.heading(title)]
   var lead: List<Text> = [weather(round, edit speaker)]
   if news.fad is some(craze) {
     lead.push(uptake(craze, edit speaker))
@@ -429,7 +406,7 @@ pub fn typed(round: Round, news: News, edit speaker: Voice) -> Text {
     if orders_story(round, news, lane) is some(told) { blocks.push(paragraph(told)) }
   }
 
-  if not notes.notes.is_empty() { blocks.push(notes.typed()) }
+  if not notes.is_empty() { blocks.push(notes.typed()) }
   blocks.join("\n")
 }
 
@@ -440,10 +417,4 @@ test ordinal {
   13 => "13th"
   23 => "23rd"
   30 => "30th"
-}
-
-test "an event that's cited twice has one footnote" {
-  var notes = Footnotes {}
-  expect ["a", "b", "a"].map(note => notes.cite(note)).join("") == "[1][2][1]"
-  expect notes.typed() == "  [1] a\n  [2] b\n"
 }

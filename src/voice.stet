@@ -1,7 +1,6 @@
-// Chooses among wordings, and sets them in type. It has random numbers of its own, so rewording the
-// chronicle never changes what happens in the lake.
+// Chooses among wordings. It has random numbers of its own, so rewording the chronicle never
+// changes what happens in the lake.
 import random
-import unicode/wrapping
 
 pub type Voice { rng: random.Rng, turns: Map<Text, Int> = Map() }
 
@@ -16,24 +15,9 @@ pub fn Voice.pick(edit self, topic: Str, wordings: [Text]) -> Text {
   wordings[turn]
 }
 
-// All of the chronicle is ASCII, so a byte is a column.
-pub fn wrap(text: Str, width: Int) -> List<Text> {
-  wrapping.at_spaces(text, F64(width), word => F64(word.size))
-}
-
-// Pads the left side only.
-pub fn center(text: Str, width: Int) -> Text {
-  require text.size <= width
-
-  " ".repeat((width - text.size) / 2) + text
-}
-
 test "no wording comes twice before the rest have had a turn" (seed: Int) {
   var voice = Voice(random.new(seed))
   picked = List.filled_by(6, _ => voice.pick("topic", ["a", "b", "c"]))
   expect picked[..3].sorted().join("") == "abc"
   expect picked[..3] == picked[3..]
 }
-
-expect wrap("one two three", 7).join("|") == "one two|three"
-expect center("ab", 6) == "  ab"
