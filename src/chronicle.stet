@@ -35,7 +35,7 @@ test is_finished {
 }
 
 fn each_round<E>(seed: Int, seasons: Seasons?, orders: Orders, tell: fn(Round, News) fails E) {
-  last_order = orders.last_season()
+  last_order = orders.season_of_last_order()
   var history = History(seed, orders.given_in(1))
   loop {
     tell(history.round, history.news)

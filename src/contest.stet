@@ -57,7 +57,7 @@ pub fn Round.lane_of(self, name: Str) -> Int? {
 }
 
 pub fn Round.has_under_orders(self, name: Str) -> Bool {
-  @lane_of(name) is some(lane) and @growers[lane].standing_orders is not none
+  @lane_of(name) is some(lane) and @growers[lane].is_under_orders()
 }
 
 pub fn Round.lanes_using(self, method: habits.Method) -> List<Int> {
@@ -71,7 +71,7 @@ pub fn Round.lanes_using(self, method: habits.Method) -> List<Int> {
 
 // Whether a grower needs no order to swim next season. A champion always stays to defend her title.
 pub fn Round.is_sure_to_stay(self, lane: Int) -> Bool {
-  @growers[lane].last_season > @number or lane == @winner
+  @growers[lane].lifespan_end > @number or lane == @winner
 }
 
 // Whether she does swim next season, given its orders. A later order can't keep her, since that
@@ -103,8 +103,8 @@ pub spec fn Round.goes_on_under(self, orders: [Order], last: Round) -> Bool {
 // with her time as it was.
 pub spec fn Round.keeps_the_living(self, orders: [Order], last: Round) -> Bool {
   every lane, each in last.growers {
-    if each.last_season >= @number or lane == last.winner or each.is_named_in(orders) {
-      @growers[lane].name == each.name and @growers[lane].last_season == each.last_season
+    if each.lifespan_end >= @number or lane == last.winner or each.is_named_in(orders) {
+      @growers[lane].name == each.name and @growers[lane].lifespan_end == each.lifespan_end
     }
   }
 }
@@ -113,7 +113,7 @@ pub spec fn Round.keeps_the_living(self, orders: [Order], last: Round) -> Bool {
 // that she has standing orders.
 pub spec fn Round.has_no_overstayer(self, orders: [Order], last: Round) -> Bool {
   every lane, each in @growers {
-    if each.last_season < @number {
+    if each.lifespan_end < @number {
       lane == last.winner or last.growers[lane].is_named_in(orders)
     }
   }
@@ -127,7 +127,7 @@ pub data Pursuit { pursuer: Text, quarry: Text }
 fn Pursuit.begin(self, edit growers: List<Grower>, last: Round) {
   pursuer = growers.find_where(each => each.name == @pursuer) else return
   quarry = growers.find_where(each => each.name == @quarry) else return
-  if growers[pursuer].standing_orders is not none { return }
+  if growers[pursuer].is_under_orders() { return }
   method = habits.Method { ..growers[quarry].method, depth: :surface }
   before = last.growers[pursuer]
   if method == before.method and method != growers[pursuer].method {
@@ -191,7 +191,7 @@ pub fn Contest.round_after(
 
     if lane == last.winner { each.last_win = last.number }
     each.take_order(orders, each.method)
-    if each.standing_orders is none or lane == last.winner {
+    if not each.is_under_orders() or lane == last.winner {
       each.reconsider(harvest, market, edit @rng)
     } else {
       // She makes up her mind all the same, or everyone after her would have different luck.

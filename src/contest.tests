@@ -8,7 +8,7 @@ test "growers keep their lanes until they retire, and a champion defends her tit
     expect round.growers[last.winner] == defender
     for lane, before in last.growers {
       has_stayed = round.lane_of(before.name) == lane
-      expect has_stayed == (before.last_season >= round.number or lane == last.winner)
+      expect has_stayed == (before.lifespan_end >= round.number or lane == last.winner)
       expect round.season.diaries[lane].method == round.growers[lane].method
     }
 
@@ -30,7 +30,7 @@ test "an order keeps a grower in her lane for its season, and no hatchling is na
     round = contest.round_after(last, [], [], orders)
     for lane, before in last.growers {
       is_ordered = (lanes_chosen >> lane) & 1 == 1
-      stays = before.last_season >= round.number or lane == last.winner or is_ordered
+      stays = before.lifespan_end >= round.number or lane == last.winner or is_ordered
       expect round.growers[lane].name == if stays { before.name } else { registry.name_grower() }
     }
 

@@ -28,7 +28,10 @@ pub type Origin =
 pub data Grower {
   name: Text,
   temper: Temper,
-  last_season: Int,
+
+  // The last season of the lifespan that she hatched with. A title or an order can keep her longer.
+  lifespan_end: Int,
+
   method: Method = habits.tradition,
   origin: Origin = :raised,
   since: Int,
@@ -50,13 +53,13 @@ pub fn hatch(name: Str, season: Int, edit rng: random.Rng) -> Grower {
     else => :contrarian
   }
 
-  Grower { name, temper, last_season: season + rng.between(5, 11), since: season }
+  Grower { name, temper, lifespan_end: season + rng.between(5, 11), since: season }
 }
 
 // One of the first season's growers. She's partway through her life, and may have a quirk already.
 pub fn founder(name: Str, edit rng: random.Rng) -> Grower {
   var grower = hatch(name, 1, edit rng)
-  grower.last_season -= rng.below(5)
+  grower.lifespan_end -= rng.below(5)
   if rng.chance(grower.temper.restlessness + 0.3) { grower.tinker(1, edit rng) }
   grower
 }
@@ -67,6 +70,8 @@ pub fn Grower.adopt(edit self, method: Method, take origin: Origin, season: Int)
   @origin = origin
   @since = season
 }
+
+pub fn Grower.is_under_orders(self) -> Bool { @standing_orders is not none }
 
 // Whether she has won an earlier season since she took up her method.
 pub fn Grower.has_won_by_method(self) -> Bool { @last_win is some(season) and season >= @since }

@@ -12,7 +12,7 @@ fn market_for(is_soggy: Bool) -> Market {
 fn readers(temper: Temper, harvest: Int, market: Market, name: Str = "Enid") -> List<Grower> {
   var rng = random.new(2)
   List.filled_by(100, _ => {
-    var reader = Grower { name, temper, last_season: 9, since: 1 }
+    var reader = Grower { name, temper, lifespan_end: 9, since: 1 }
     reader.reconsider(harvest, market, edit rng)
     reader
   })
@@ -65,7 +65,7 @@ test "a buyer who was badly let down doesn't stay with what she bought" (seed: I
   var buyer = Grower {
     name: "Enid",
     temper: :loyalist,
-    last_season: 9,
+    lifespan_end: 9,
     origin: :bought("X"),
     since: 1,
   }

@@ -23,7 +23,7 @@ pub data News {
 // Whether these are the lanes of just those who are past their time, and aren't defending a title.
 spec fn is_borrowed_by(lanes: [Int], last: Round, round: Round) -> Bool {
   every lane, each in round.growers {
-    lanes.has(lane) == (each.last_season < round.number and lane != last.winner)
+    lanes.has(lane) == (each.lifespan_end < round.number and lane != last.winner)
   }
 }
 
@@ -49,9 +49,7 @@ fn past_orders(last: Round, round: Round) -> Map<Int, Text> {
 
   var dead = Map<Int, Text>()
   for lane, each in last.growers {
-    if each.standing_orders is not none and round.lane_of(each.name) is none {
-      dead[lane] = each.name
-    }
+    if each.is_under_orders() and round.lane_of(each.name) is none { dead[lane] = each.name }
   }
 
   dead

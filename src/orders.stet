@@ -92,7 +92,7 @@ pub fn Orders.parse(file: Str) -> Orders {
 
 pub fn Orders.is_empty(self) -> Bool { @seasons.is_empty() }
 
-pub fn Orders.last_season(self) -> Int? { @seasons.keys().max() }
+pub fn Orders.season_of_last_order(self) -> Int? { @seasons.keys().max() }
 
 // The orders for this season and all before it, from the earliest.
 pub fn Orders.given_by(self, last: Int) -> List<Order> {
