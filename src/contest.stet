@@ -150,10 +150,7 @@ pub fn Contest.first_round(edit self, orders: [Order] = []) -> Round {
 
   var growers = List<Grower>()
   for _ in 0..lanes {
-    var founder = grower.founder(@registry.name_grower(), edit @rng)
-    founder.take_order(orders, habits.tradition)
-    founder.obey(1)
-    growers.push(founder)
+    growers.push(grower.founder(@registry.name_grower(), orders, edit @rng))
   }
 
   @play(1, growers)
@@ -183,21 +180,14 @@ pub fn Contest.round_after(
 
   var growers = copy last.growers
   for lane, edit each in growers {
-    var harvest = last.harvest(lane)
-    if not last.stays_on(lane, orders) {
-      each = grower.hatch(@registry.name_grower(), number, edit @rng)
-      harvest = 0
-    }
-
-    if lane == last.winner { each.last_win = last.number }
-    each.take_order(orders, each.method)
-    if not each.is_under_orders() or lane == last.winner {
-      each.reconsider(harvest, market, edit @rng)
+    if lane == last.winner {
+      each.defend_title(last.number, orders)
+    } else if last.stays_on(lane, orders) {
+      each.reconsider(last.harvest(lane), market, edit @rng, orders)
     } else {
-      // She makes up her mind all the same, or everyone after her would have different luck.
-      var overruled = copy each
-      overruled.reconsider(harvest, market, edit @rng)
-      each.obey(number)
+      // A hatchling takes the lane, with no harvest to her name.
+      each = grower.hatch(@registry.name_grower(), number, edit @rng)
+      each.reconsider(0, market, edit @rng, orders)
     }
   }
 

@@ -16,6 +16,16 @@ test "growers keep their lanes until they retire, and a champion defends her tit
   }
 }
 
+test "the champion changes nothing" {
+  var contest = Contest(11)
+  var last = contest.first_round()
+  last.growers[last.winner].temper = each(grower.Temper.all)
+  defender = Grower { ..last.growers[last.winner], last_win: 1 }
+  for _ in 0..100 {
+    expect contest.round_after(last, [], []).growers[last.winner] == defender
+  }
+}
+
 test "an order keeps a grower in her lane for its season, and no hatchling is named for it" (
   seed: Int,
   chosen: List<u64>,

@@ -57,10 +57,17 @@ pub fn hatch(name: Str, season: Int, edit rng: random.Rng) -> Grower {
 }
 
 // One of the first season's growers. She's partway through her life, and may have a quirk already.
-pub fn founder(name: Str, edit rng: random.Rng) -> Grower {
+// An order for her amends tradition, and not the quirk.
+pub fn founder(name: Str, orders: [Order], edit rng: random.Rng) -> Grower {
   var grower = hatch(name, 1, edit rng)
   grower.lifespan_end -= rng.below(5)
-  if rng.chance(grower.temper.restlessness + 0.3) { grower.tinker(1, edit rng) }
+  if rng.chance(grower.temper.restlessness + 0.3) {
+    quirk = grower.tinkering(edit rng)
+    grower.adopt(quirk.method, quirk.origin, 1)
+  }
+
+  grower.take_order(orders, habits.tradition)
+  grower.obey(1)
   grower
 }
 
@@ -99,22 +106,24 @@ pub spec fn Grower.is_obedient(self) -> Bool {
 }
 
 // Takes her order, if this season has one for her. A first order amends `swum`.
-pub fn Grower.take_order(edit self, orders: [Order], swum: Method) {
+fn Grower.take_order(edit self, orders: [Order], swum: Method) {
   order = orders.first_where(each => each.grower == @name) else return
   @standing_orders = order.applied_to(@standing_orders else swum)
 }
 
 // The credit goes to her orders even if she swam that way already, so she's nobody's customer.
-pub fn Grower.obey(edit self, season: Int) {
+fn Grower.obey(edit self, season: Int) {
   method = @standing_orders else return
   @adopt(method, :ordered, season)
   @origin = :ordered
 }
 
-fn Grower.tinker(edit self, season: Int, edit rng: random.Rng) {
-  from = @method
-  method = habits.draw_method(edit rng, each => each.departures_from(from).size == 1)
-  @adopt(method, :tinkered(from), season)
+// A method that she has a mind to take up.
+data Choice { method: Method, origin: Origin }
+
+fn Grower.tinkering(self, edit rng: random.Rng) -> Choice {
+  method = habits.draw_method(edit rng, each => each.departures_from(@method).size == 1)
+  Choice { method, origin: :tinkered(@method) }
 }
 
 // What's on offer before a season. `runner_up` is the second best harvest of the packet's season.
@@ -138,25 +147,50 @@ fn Grower.is_disillusioned(self, harvest: Int, packet: Packet) -> Bool {
   @origin is :bought(_) and harvest * 3 < packet.harvest * 2
 }
 
-// Settles her method for the season after the packet's, given her last harvest.
-pub fn Grower.reconsider(edit self, harvest: Int, market: Market, edit rng: random.Rng) {
+// What she would take up if left to herself, given her last harvest, or none if she's content.
+fn Grower.own_choice(self, harvest: Int, market: Market, edit rng: random.Rng) -> Choice? {
   packet = market.packet
-  season = packet.number + 1
-  if @name == packet.champion { return }
   if rng.chance(@temper.credulity * market.temptation(harvest)) {
-    @adopt(packet.method, :bought(packet.variety), season)
-  } else if @is_disillusioned(harvest, packet) {
-    @tinker(season, edit rng)
-  } else if rng.chance(@temper.restlessness) {
-    match @temper {
-      :contrarian => {
-        method = habits.draw_method(edit rng, each => each.departures_from(packet.method).size >= 3)
-        @adopt(method, :defied(packet.variety), season)
-      }
-      :antiquary => if rng.choice(market.forgotten) is some(find) {
-        @adopt(find.method, :rummaged(find.variety), season)
-      }
-      :follower | :loyalist | :tinkerer => @tinker(season, edit rng)
-    }
+    return Choice { method: packet.method, origin: :bought(packet.variety) }
   }
+
+  if @is_disillusioned(harvest, packet) { return @tinkering(edit rng) }
+  if not rng.chance(@temper.restlessness) { return none }
+  match @temper {
+    :contrarian => {
+      method = habits.draw_method(edit rng, each => each.departures_from(packet.method).size >= 3)
+      Choice { method, origin: :defied(packet.variety) }
+    }
+    :antiquary => {
+      find = try rng.choice(market.forgotten)
+      Choice { method: find.method, origin: :rummaged(find.variety) }
+    }
+    :follower | :loyalist | :tinkerer => @tinkering(edit rng)
+  }
+}
+
+// Settles her method for the season after the packet's, given her last harvest and its orders.
+pub fn Grower.reconsider(
+  edit self,
+  harvest: Int,
+  market: Market,
+  edit rng: random.Rng,
+  orders: [Order] = [],
+) {
+  season = market.packet.number + 1
+
+  // She makes up her mind even under orders, or everyone after her would have different luck.
+  choice = @own_choice(harvest, market, edit rng)
+  @take_order(orders, @method)
+  if @is_under_orders() {
+    @obey(season)
+  } else if choice is some(own) {
+    @adopt(own.method, own.origin, season)
+  }
+}
+
+// A champion doesn't reconsider. She keeps the method of her packet, and any order waits.
+pub fn Grower.defend_title(edit self, won_in: Int, orders: [Order]) {
+  @last_win = won_in
+  @take_order(orders, @method)
 }

@@ -9,10 +9,10 @@ fn market_for(is_soggy: Bool) -> Market {
 }
 
 // A hundred growers of one temper, after they've seen the packet.
-fn readers(temper: Temper, harvest: Int, market: Market, name: Str = "Enid") -> List<Grower> {
+fn readers(temper: Temper, harvest: Int, market: Market) -> List<Grower> {
   var rng = random.new(2)
   List.filled_by(100, _ => {
-    var reader = Grower { name, temper, lifespan_end: 9, since: 1 }
+    var reader = Grower { name: "Enid", temper, lifespan_end: 9, since: 1 }
     reader.reconsider(harvest, market, edit rng)
     reader
   })
@@ -72,9 +72,4 @@ test "a buyer who was badly let down doesn't stay with what she bought" (seed: I
 
   buyer.reconsider(5000, market_for(false), edit rng)
   expect buyer.method != habits.tradition
-}
-
-test "the champion changes nothing" {
-  growers = readers(each(Temper.all), 5000, market_for(false), "Mabel")
-  expect growers.all(grower => grower.origin == :raised)
 }
