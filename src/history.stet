@@ -4,6 +4,7 @@ import ./contest { Contest, Round }
 import ./fad { Fad }
 import ./grudge { Development, Ledger }
 import ./orders { Order }
+import ./roll_call { Notice }
 import ./upset { Upset }
 
 // All that there is to tell of a season, apart from the round itself.
@@ -12,47 +13,7 @@ pub data News {
   upset: Upset?,
   grudges: List<Development> = [],
   revival: Revival?,
-
-  // The lanes of the growers who owe this season to an order.
-  on_borrowed_time: List<Int> = [],
-
-  // The growers under orders who have died since last season, by the lanes that they had.
-  past_orders: Map<Int, Text> = Map(),
-}
-
-// Whether these are the lanes of just those who are past their time, and aren't defending a title.
-spec fn is_borrowed_by(lanes: [Int], last: Round, round: Round) -> Bool {
-  every lane, each in round.growers {
-    lanes.has(lane) == (each.lifespan_end < round.number and lane != last.winner)
-  }
-}
-
-fn on_borrowed_time(last: Round, orders: [Order]) -> List<Int> {
-  claim every lane in 0..contest.lanes {
-    result.has(lane) == (last.stays_on(lane, orders) and not last.is_sure_to_stay(lane))
-  }
-
-  contest.all_lanes().filter(lane => last.stays_on(lane, orders) and not last.is_sure_to_stay(lane))
-}
-
-// Whether none of the dead is still in the lake, and everyone under orders who has gone is one.
-spec fn are_past_orders(dead: Map<Int, Text>, last: Round, round: Round) -> Bool {
-  (every _, name in dead { round.lane_of(name) is none }) and every lane, each in last.growers {
-    if each.standing_orders is not none and round.lane_of(each.name) is none {
-      dead.get(lane) == each.name
-    }
-  }
-}
-
-fn past_orders(last: Round, round: Round) -> Map<Int, Text> {
-  claim are_past_orders(result, last, round)
-
-  var dead = Map<Int, Text>()
-  for lane, each in last.growers {
-    if each.is_under_orders() and round.lane_of(each.name) is none { dead[lane] = each.name }
-  }
-
-  dead
+  under_orders: List<Notice>,
 }
 
 pub type History {
@@ -85,7 +46,12 @@ pub fn History.new(seed: Int, orders: [Order] = []) -> History {
 
   var contest = Contest(seed), archive = Archive()
   round = contest.first_round(orders)
-  news = News { upset: upset.find(round), revival: archive.file(round) }
+  news = News {
+    upset: upset.find(round),
+    revival: archive.file(round),
+    under_orders: roll_call.first(round),
+  }
+
   History { contest, ledger: Ledger(), archive, round, news }
 }
 
@@ -95,8 +61,8 @@ pub fn History.advance(edit self, orders: [Order] = []) {
   proved require every order in orders { order.season == @round.number + 1 }
   claim @round.goes_on_under(orders, old @round)
   claim @round.keeps_the_living(orders, old @round) and @round.has_no_overstayer(orders, old @round)
-  claim is_borrowed_by(@news.on_borrowed_time, old @round, @round)
-  claim are_past_orders(@news.past_orders, old @round, @round)
+  claim roll_call.has_the_borrowers(@news.under_orders, old @round, @round)
+  claim roll_call.has_the_dead(@news.under_orders, old @round, @round)
 
   claim @archive.rounds == old @archive.rounds + [@round]
   claim @round.is_defense_of(old @round)
@@ -114,8 +80,7 @@ pub fn History.advance(edit self, orders: [Order] = []) {
     upset: upset.find(next),
     grudges,
     revival,
-    on_borrowed_time: on_borrowed_time(@round, orders),
-    past_orders: past_orders(@round, next),
+    under_orders: roll_call.after(@round, next, orders),
   }
 
   @round = next

@@ -1,13 +1,14 @@
 // The report on a season, which comes before its packet. It words facts that other modules find.
 import ./archive { Revival }
 import ./chart
-import ./contest { Round, lanes }
+import ./contest { Round }
 import ./event
 import ./fad { Fad }
 import ./grudge { Development }
 import ./history { News }
 import ./layout { Footnotes, paragraph }
 import ./names { familiar }
+import ./roll_call { Notice }
 import ./upset { Upset }
 import ./voice { Voice }
 import ./habits
@@ -335,22 +336,19 @@ fn grudge_story(news: Development, edit notes: Footnotes, edit speaker: Voice) -
   }
 }
 
-// The paragraph on a lane's grower, if she's under orders.
-fn orders_story(round: Round, news: News, lane: Int) -> Text? {
-  grower = round.growers[lane]
-  ordered = try grower.standing_orders
-  swum = round.season.diaries[lane].method
-  place = ordinal(round.season.place_of(lane))
-  unshaded = round.season.unshaded_harvest(lane).with_commas()
-  remark = if swum != ordered {
-    " Her order waits while she defends her title."
-  } else if news.on_borrowed_time.has(lane) {
-    " She is living on borrowed time."
-  } else {
-    ""
+fn orders_story(round: Round, notice: Notice) -> Text {
+  remark = match notice.status {
+    :died(name) => return "Past all orders: {name} has died."
+    :obeying => ""
+    :waiting => " Her order waits while she defends her title."
+    :on_borrowed_time => " She is living on borrowed time."
   }
 
-  "Under orders: {grower.name}. {swum.directions()} She came {place} with "
+  lane = notice.lane
+  directions = round.season.diaries[lane].method.directions()
+  place = ordinal(round.season.place_of(lane))
+  unshaded = round.season.unshaded_harvest(lane).with_commas()
+  "Under orders: {round.growers[lane].name}. {directions} She came {place} with "
     + "{round.harvest(lane).with_commas()} grains, and unshaded would have had {unshaded}.{remark}"
 }
 
@@ -398,14 +396,7 @@ pub fn typed(round: Round, news: News, edit speaker: Voice) -> Text {
 
   gossip = news.grudges.map(each => grudge_story(each, edit notes, edit speaker))
   if not gossip.is_empty() { blocks.push(paragraph(gossip.join(" "))) }
-  for lane in 0..lanes {
-    if news.past_orders.get(lane) is some(name) {
-      blocks.push(paragraph("Past all orders: {name} has died."))
-    }
-
-    if orders_story(round, news, lane) is some(told) { blocks.push(paragraph(told)) }
-  }
-
+  for notice in news.under_orders { blocks.push(paragraph(orders_story(round, notice))) }
   if not notes.is_empty() { blocks.push(notes.typed()) }
   blocks.join("\n")
 }

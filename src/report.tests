@@ -171,6 +171,6 @@ test "the living and the dead come in the register's order, and a hatchling afte
     expected.push("Under orders: {each.name}")
   }
 
-  expect expected.size > lanes
+  expect expected.size > contest.lanes
   expect on_orders(file, 4).map(each => copy each.cut('.').0) == expected
 }
