@@ -1,5 +1,6 @@
 import ./event
 import ./habits
+import ./helpers { swum_to }
 import ./orders { Orders }
 
 test "a grudge's holder swims over her enemy's route until it ends, and it ends once" (seed: Int) {
@@ -87,9 +88,7 @@ test "a revival is a win by an old packet's method that nobody swam for two seas
 
 // If this fails, a change has given every seed a new history.
 test "a seed's history is the same from one build to the next" {
-  var history = History(11)
-  for _ in 0..9 { history.advance() }
-  packet = history.round.packet
+  packet = swum_to(11, 10).round.packet
   expect packet.variety == "Imperial Heretic" and packet.champion == "Ida Brackish"
   expect packet.harvest == 20_530
 }
@@ -97,8 +96,7 @@ test "a seed's history is the same from one build to the next" {
 // Before season 15 of seed 14, Lettice is about to change her method when a grudge puts her back on
 // it.
 test "a grudge isn't credited with a method that its holder had already" {
-  var history = History(14)
-  while history.round.number < 15 { history.advance() }
+  history = swum_to(14, 15)
   champion = history.round.growers[history.round.winner]
   expect champion.name == "Lettice Bobbin"
   expect champion.origin == :persisted("Adelaide Lappet") and champion.since == 12
@@ -122,12 +120,7 @@ test "a grower dates her method from the season in which she began to swim by it
 }
 
 // A season of seed 11, whose first two champions are Enid Custard and Dorcas Bobbin.
-fn ordered(file: Str, season: Int) -> History {
-  book = Orders.parse(file)
-  var history = History(11, book.given_in(1))
-  for number in 2..=season { history.advance(book.given_in(number)) }
-  history
-}
+fn ordered(file: Str, season: Int) -> History { swum_to(11, season, file) }
 
 fn History.method_of(self, name: Str) -> habits.Method {
   @round.season.diaries[@round.lane_of(name) else panic("she's alive")].method

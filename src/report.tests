@@ -1,14 +1,14 @@
 import random
-import ./history { History }
-import ./orders { Orders }
+import ./helpers { swum_to }
 
-// A season's report, told over until each of its wordings has had a turn, all on one line.
+fn on_one_line(text: Str) -> Text { text.words().list().join(" ") }
+
+// A season's report, told over until each of its wordings has had a turn.
 fn tellings(seed: Int, season: Int, file: Str = "") -> Text {
-  book = Orders.parse(file)
-  var history = History(seed, book.given_in(1)), speaker = Voice(random.new(1)), text = ""
-  for number in 2..=season { history.advance(book.given_in(number)) }
+  history = swum_to(seed, season, file)
+  var speaker = Voice(random.new(1)), text = ""
   for _ in 0..6 { text.add(typed(history.round, history.news, edit speaker)) }
-  text.words().list().join(" ")
+  on_one_line(text)
 }
 
 test "neither is blamed more when shade and the season cost the same" {
@@ -50,7 +50,7 @@ test "a champion has heard of her own packet" {
 
 // Orders for season 1 of seed 6, by which all but `kept` of the traditional founders rise early.
 fn early_risers(kept: Int) -> Text {
-  round = History(6).round
+  round = swum_to(6, 1).round
   spared = round.lanes_using(habits.tradition).first_items(kept)
   contest.all_lanes()
     .filter(lane => not spared.has(lane))
@@ -95,11 +95,10 @@ test can_say {
 
 // The paragraphs of a season's report in seed 11, each on one line. The last has the footnotes.
 fn paragraphs(file: Str, season: Int) -> List<Text> {
-  book = Orders.parse(file)
-  var history = History(11, book.given_in(1)), speaker = Voice(random.new(1))
-  for number in 2..=season { history.advance(book.given_in(number)) }
+  history = swum_to(11, season, file)
+  var speaker = Voice(random.new(1))
   told = typed(history.round, history.news, edit speaker)
-  told.split_text("\n\n").map(each => each.words().list().join(" "))
+  told.split_text("\n\n").map(each => on_one_line(each))
 }
 
 fn on_orders(file: Str, season: Int) -> List<Text> {
@@ -160,11 +159,9 @@ test "a death is told in the first season that she's really gone" {
 }
 
 test "the living and the dead come in the register's order, and a hatchling after her forerunner" {
-  var history = History(11), file = "", expected = List<Text>()
-  for _ in 2..=3 { history.advance() }
-  last = copy history.round
-  history.advance()
-  for lane, each in history.round.growers {
+  (last, round) = (swum_to(11, 3).round, swum_to(11, 4).round)
+  var file = "", expected = List<Text>()
+  for lane, each in round.growers {
     before = last.growers[lane]
     file = "3 {before.name}: {before.method.directions()}\n4 {each.name}: Rise at eight.\n{file}"
     if each.name != before.name { expected.push("Past all orders: {before.name} has died") }

@@ -1,10 +1,8 @@
-import ./history { History }
+import ./helpers { swum_to }
 
 // The day of the mishap that a season's upset cites.
 fn cited_day(seed: Int, number: Int) -> Int? {
-  var history = History(seed)
-  while history.round.number < number { history.advance() }
-  upset = history.news.upset else panic("these seasons have upsets")
+  upset = swum_to(seed, number).news.upset else panic("these seasons have upsets")
   upset.mishap?.entry.day
 }
 
