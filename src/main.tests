@@ -9,6 +9,39 @@ fn printed(arguments: Str) -> Text {
   result.stdout
 }
 
+fn printed_with(orders: Str, arguments: Str) -> Text {
+  write_file("orders.txt", orders)
+  printed("{arguments} --orders orders.txt")
+}
+
+// What comes after the masthead and before the catalog.
+fn seasons_in(chronicle: Str) -> Text {
+  chronicle.cut_text("THE BACK CATALOG").0.cut_text("SEASON 1").1 else panic("it has a season")
+}
+
+// Every file, with its contents, and every folder.
+fn on_disk() -> (Map<Text, List<u8>>, Map<Text, Bool>) {
+  scenarios.main_host().edit_disk(disk => (copy disk.files, copy disk.folders))
+}
+
+// Why a command is refused. It has to print nothing else, and make or change no file or folder. For
+// its output, it may name kept.txt, which exists.
+fn refusal_of(arguments: Str, exit_code: Int = 2) -> Text {
+  write_file("kept.txt", "an old log")
+  before = on_disk()
+  refusal = run_command(arguments)
+  expect refusal.exit_code == exit_code and refusal.stdout == ""
+  expect on_disk() == before
+  refusal.stderr
+}
+
+// The same, for a chronicle or a log, printed or saved.
+fn refusal_with_any_output(arguments: Str) -> Text {
+  refusal_of("{arguments} {each("", "--log", "--out kept.txt", "--log -o new.txt")}")
+}
+
+// ## Chronicles and logs
+
 test "the same seed tells the same history, printed or saved" with scenarios {
   with_tool(() => {
     history = printed("--seed 7 --seasons 2")
@@ -60,47 +93,7 @@ test "the log has a heading, and a row for each waking hour" with scenarios {
   })
 }
 
-test "a log without a seed is refused" with scenarios {
-  with_tool(() => {
-    refusal = run_command("--log --seasons 1")
-    expect refusal.exit_code == 2 and refusal.stdout == "" and refusal.stderr.contains("--seed")
-    expect printed("--help").contains("needs --seed")
-  })
-}
-
-test "a refused command makes no file, and changes none" with scenarios {
-  with_tool(() => {
-    write_file("kept.txt", "an old log")
-    mistake = each("--log", "--seasons 1 --log", "--seed 7 --seasons 0")
-    refusal = run_command("{mistake} {each("--out kept.txt", "-o new.txt")}")
-    expect refusal.exit_code == 2 and refusal.stdout == ""
-    expect read_file("kept.txt") == "an old log" and read_file("new.txt") is none
-  })
-}
-
-test "mistakes are refused" with scenarios {
-  with_tool(() => {
-    refusal = run_command(each("--seasons 0", "--seasons -3", "--seed jelly", "extra"))
-    expect refusal.exit_code == 2 and refusal.stdout == ""
-  })
-}
-
-test "a file that can't be saved is reported" with scenarios {
-  with_tool(() => {
-    result = run_command("--seasons 1 --out nowhere/lake.txt")
-    expect result.exit_code == 1 and result.stderr.contains("no such file or folder")
-  })
-}
-
-fn printed_with(orders: Str, arguments: Str) -> Text {
-  write_file("orders.txt", orders)
-  printed("{arguments} --orders orders.txt")
-}
-
-// What comes after the masthead and before the catalog.
-fn seasons_in(chronicle: Str) -> Text {
-  chronicle.cut_text("THE BACK CATALOG").0.cut_text("SEASON 1").1 else panic("it has a season")
-}
+// ## Orders
 
 test "the same seed and orders tell the same history, printed or saved" with scenarios {
   with_tool(() => {
@@ -156,77 +149,6 @@ test "the help shows an order that can be given" with scenarios {
   })
 }
 
-// Why a command is refused. It has to print nothing else, and make or change no file.
-fn refusal_of(arguments: Str) -> Text {
-  write_file("kept.txt", "an old log")
-  refusal = run_command("{arguments} {each("", "--log", "--out kept.txt", "--log -o new.txt")}")
-  expect refusal.exit_code == 2 and refusal.stdout == ""
-  expect read_file("kept.txt") == "an old log" and read_file("new.txt") is none
-  refusal.stderr
-}
-
-test "orders without a seed are refused" with scenarios {
-  with_tool(() => {
-    write_file("orders.txt", "1 Zelda Wafture: Rise at eight.\n")
-    expect refusal_of("--seasons 1 --orders orders.txt").contains("needs --seed")
-  })
-}
-
-test "a file of orders that can't be read is refused" with scenarios {
-  with_tool(() => {
-    write_file("folder/binary.txt", [0xff, 0xfe])
-    file = each("missing.txt", "folder", "folder/binary.txt")
-    expect refusal_of("--seed 11 --orders {file}").contains(file)
-  })
-}
-
-test "a badly written order is refused by its line, even beyond the last season" with scenarios {
-  with_tool(() => {
-    write_file("orders.txt", "# Undecided.\n\n5 Zelda Wafture: Rise at eight. Lie in until ten.\n")
-    expect refusal_of("--seed 11 --seasons 1 --orders orders.txt")
-      == "growers: line 3: \"Lie in until ten.\" is a second direction for one habit\n"
-  })
-}
-
-test "each kind of line end counts once toward a refusal's line" with scenarios {
-  with_tool(() => {
-    write_file(
-      "orders.txt",
-      "# Mine\r\n\r3 Mabel Parasol: Lie in until ten.\n# Hers\r3 Josephine Fringe: Rise at noon.\n",
-    )
-
-    expect refusal_of("--seed 11 --seasons 3 --orders orders.txt")
-      == "growers: line 5: no packet says \"Rise at noon.\"\n"
-  })
-}
-
-// Jemima's last season is 3, and Winifred hatches in season 4. An order for season 5 comes too late
-// to keep Jemima, since it would have to change season 4.
-test "an order for a grower who isn't in the lake is refused before anything is written"
-    with scenarios {
-  with_tool(() => {
-    (order, reason) = each(
-      ("5 Jemima Eddy", "Jemima Eddy has died, and her last season was 3"),
-      ("9223372036854775807 Jemima Eddy", "Jemima Eddy has died, and her last season was 3"),
-      ("3 Winifred Osmose", "Winifred Osmose isn't in the lake in season 3"),
-      ("2 Jemima", "Jemima isn't in the lake in season 2"),
-      ("12 Nobody Yet", "Nobody Yet isn't in the lake in season 12"),
-    )
-
-    write_file("orders.txt", "3 Jemima Eddy: Rise before dawn.\n{order}: Rise at eight.\n")
-    expect refusal_of("--seed 11 --orders orders.txt") == "growers: line 2: {reason}\n"
-  })
-}
-
-test "an order beyond the last season may be for anyone" with scenarios {
-  with_tool(() => {
-    history =
-      printed_with("5 {each("Jemima Eddy", "Nobody Yet")}: Rise at eight.", "--seed 11 --seasons 4")
-    expect seasons_in(history) == seasons_in(printed("--seed 11 --seasons 4"))
-    expect refusal_of("--seed 11 --seasons 5 --orders orders.txt").contains("line 1")
-  })
-}
-
 // A champion stays to defend her title, and Jemima only wins season 3 if she's told how.
 test "orders decide who is in the lake for later ones" with scenarios {
   with_tool(() => {
@@ -247,53 +169,38 @@ test "an order keeps a grower in the log for its season, and changes no earlier 
   })
 }
 
-test "an order after a gap is refused, even if she was kept before it" with scenarios {
+// ## Refused options
+
+test "mistakes are refused" with scenarios {
   with_tool(() => {
-    write_file("orders.txt", "6 Jemima Eddy: Rise at eight.\n4 Jemima Eddy: Rise at eight.\n")
-    expect refusal_of("--seed 11 --orders orders.txt")
-      == "growers: line 1: Jemima Eddy has died, and her last season was 4\n"
+    _ = refusal_of(each("--seasons 0", "--seasons -3", "--seed jelly", "extra"))
   })
 }
 
-test "an order for the hatchling who would have replaced a kept grower is refused" with scenarios {
+test "a refused command makes no file, and changes none" with scenarios {
   with_tool(() => {
-    order = "3 Prudence Sunderland: Lie in until ten.\n"
-    expect printed_with(order, "--seed 12 --seasons 3").contains("Under orders: Prudence")
-    write_file("orders.txt", "3 Maud Glimmer: Rise before dawn.\n{order}")
-    expect refusal_of("--seed 12 --seasons 3 --orders orders.txt")
-      == "growers: line 2: Prudence Sunderland isn't in the lake in season 3\n"
+    mistake = each("--log", "--seasons 1 --log", "--seed 7 --seasons 0")
+    _ = refusal_of("{mistake} {each("--out kept.txt", "-o new.txt")}")
   })
 }
 
-test "the output never replaces the orders" with scenarios {
+test "a log without a seed is refused" with scenarios {
   with_tool(() => {
-    write_file("orders.txt", "1 Ruby Ruffle: Rise at eight.")
-    refusal = run_command("--seed 11 --orders orders.txt --out {each("", "./")}orders.txt")
-    expect refusal.exit_code == 2 and refusal.stdout == "" and refusal.stderr.contains("--out")
-    expect read_file("orders.txt") == "1 Ruby Ruffle: Rise at eight."
-
-    unsaved = run_command("--seed 11 --orders orders.txt --out {each("nowhere", "orders.txt")}/x")
-    expect unsaved.exit_code == 1
+    expect refusal_of("--log --seasons 1").contains("--seed")
+    expect printed("--help").contains("needs --seed")
   })
 }
 
-test "a second file of orders is refused, and neither is replaced" with scenarios {
+test "orders without a seed are refused" with scenarios {
   with_tool(() => {
-    first = "3 Mabel Parasol: Lie in until ten.\n"
-    second = "3 Josephine Fringe: Rise before dawn.\n"
-    write_file("a.txt", first)
-    write_file("b.txt", second)
-    out = each("--out a.txt", "--out b.txt", "")
-    refusal = run_command("--seed 11 --seasons 3 --orders a.txt --orders b.txt {out}")
-    expect read_file("a.txt") == first and read_file("b.txt") == second
-    expect refusal.exit_code == 2 and refusal.stdout == "" and refusal.stderr.contains("--orders")
+    write_file("orders.txt", "1 Zelda Wafture: Rise at eight.\n")
+    expect refusal_with_any_output("--seasons 1 --orders orders.txt").contains("needs --seed")
   })
 }
 
 test "any option that's given twice is refused by name, even with the same value" with scenarios {
   with_tool(() => {
     write_file("orders.txt", "1 Ruby Ruffle: Rise at eight.")
-    write_file("kept.txt", "an old log")
     out = each("kept.txt", "new.txt")
     (name, again) = each(
       ("--seed", "--seed 11"),
@@ -309,9 +216,113 @@ test "any option that's given twice is refused by name, even with the same value
     )
 
     once = "--seed 11 --seasons 1 --orders orders.txt --log --out {out}"
-    refusal = run_command(each("{once} {again}", "{again} {once}"))
-    expect refusal.exit_code == 2 and refusal.stdout == ""
-    expect refusal.stderr.contains("{name} was given twice")
-    expect read_file("kept.txt") == "an old log" and read_file("new.txt") is none
+    expect refusal_of(each("{once} {again}", "{again} {once}")).contains("{name} was given twice")
+  })
+}
+
+test "a second file of orders is refused, and neither is replaced" with scenarios {
+  with_tool(() => {
+    write_file("a.txt", "3 Mabel Parasol: Lie in until ten.\n")
+    write_file("b.txt", "3 Josephine Fringe: Rise before dawn.\n")
+    out = each("--out a.txt", "--out b.txt", "")
+    expect refusal_of("--seed 11 --seasons 3 --orders a.txt --orders b.txt {out}")
+      .contains("--orders")
+  })
+}
+
+test "the output never replaces the orders" with scenarios {
+  with_tool(() => {
+    write_file("orders.txt", "1 Ruby Ruffle: Rise at eight.")
+    out = "{each("--out", "--seasons 3 -o")} {each("", "./")}orders.txt"
+    expect refusal_of("--seed 11 --orders orders.txt {out}").contains("--out")
+
+    folder = each("nowhere", "orders.txt")
+    _ = refusal_of("--seed 11 --orders orders.txt --out {folder}/x", exit_code: 1)
+  })
+}
+
+test "a file that can't be saved is reported" with scenarios {
+  with_tool(() => {
+    reason = refusal_of("{each("", "--seed 11")} --seasons 1 --out nowhere/lake.txt", exit_code: 1)
+    expect reason.contains("nowhere") and reason.contains("no such file or folder")
+  })
+}
+
+// ## Refused orders
+
+test "a file of orders that can't be read is refused" with scenarios {
+  with_tool(() => {
+    write_file("folder/binary.txt", [0xff, 0xfe])
+    file = each("missing.txt", "folder", "folder/binary.txt")
+    expect refusal_with_any_output("--seed 11 --orders {file}").contains(file)
+  })
+}
+
+test "a badly written order is refused by its line, even beyond the last season" with scenarios {
+  with_tool(() => {
+    write_file("orders.txt", "# Undecided.\n\n5 Zelda Wafture: Rise at eight. Lie in until ten.\n")
+    expect refusal_with_any_output("--seed 11 --seasons 1 --orders orders.txt")
+      == "growers: line 3: \"Lie in until ten.\" is a second direction for one habit\n"
+  })
+}
+
+test "each kind of line end counts once toward a refusal's line" with scenarios {
+  with_tool(() => {
+    write_file(
+      "orders.txt",
+      "# Mine\r\n\r3 Mabel Parasol: Lie in until ten.\n# Hers\r3 Josephine Fringe: Rise at noon.\n",
+    )
+
+    expect refusal_with_any_output("--seed 11 --seasons 3 --orders orders.txt")
+      == "growers: line 5: no packet says \"Rise at noon.\"\n"
+  })
+}
+
+// Jemima's last season is 3, and Winifred hatches in season 4. An order for season 5 comes too late
+// to keep Jemima, since it would have to change season 4.
+test "an order for a grower who isn't in the lake is refused before anything is written"
+    with scenarios {
+  with_tool(() => {
+    (order, reason) = each(
+      ("5 Jemima Eddy", "Jemima Eddy has died, and her last season was 3"),
+      ("9223372036854775807 Jemima Eddy", "Jemima Eddy has died, and her last season was 3"),
+      ("3 Winifred Osmose", "Winifred Osmose isn't in the lake in season 3"),
+      ("2 Jemima", "Jemima isn't in the lake in season 2"),
+      ("12 Nobody Yet", "Nobody Yet isn't in the lake in season 12"),
+    )
+
+    write_file("orders.txt", "3 Jemima Eddy: Rise before dawn.\n{order}: Rise at eight.\n")
+    expect refusal_with_any_output("--seed 11 --orders orders.txt") == "growers: line 2: {reason}\n"
+  })
+}
+
+test "an order beyond the last season may be for anyone" with scenarios {
+  with_tool(() => {
+    history =
+      printed_with("5 {each("Jemima Eddy", "Nobody Yet")}: Rise at eight.", "--seed 11 --seasons 4")
+    expect seasons_in(history) == seasons_in(printed("--seed 11 --seasons 4"))
+    expect refusal_with_any_output("--seed 11 --seasons 5 --orders orders.txt").contains("line 1")
+  })
+}
+
+test "an order after a gap is refused, even if she was kept before it" with scenarios {
+  with_tool(() => {
+    (start, line) = each(("", 1), ("3 Jemima Eddy: Rise before dawn.\n", 2))
+    write_file(
+      "orders.txt",
+      "{start}6 Jemima Eddy: Rise at eight.\n4 Jemima Eddy: Rise at eight.\n",
+    )
+    expect refusal_with_any_output("--seed 11 --orders orders.txt")
+      == "growers: line {line}: Jemima Eddy has died, and her last season was 4\n"
+  })
+}
+
+test "an order for the hatchling who would have replaced a kept grower is refused" with scenarios {
+  with_tool(() => {
+    order = "3 Prudence Sunderland: Lie in until ten.\n"
+    expect printed_with(order, "--seed 12 --seasons 3").contains("Under orders: Prudence")
+    write_file("orders.txt", "3 Maud Glimmer: Rise before dawn.\n{order}")
+    expect refusal_with_any_output("--seed 12 --seasons 3 --orders orders.txt")
+      == "growers: line 2: Prudence Sunderland isn't in the lake in season 3\n"
   })
 }
