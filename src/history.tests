@@ -3,6 +3,64 @@ import ./habits
 import ./helpers { swum_to }
 import ./orders { Orders }
 
+// A season of seed 11, whose first two champions are Enid Custard and Dorcas Bobbin.
+fn ordered(file: Str, season: Int) -> History { swum_to(11, season, file) }
+
+fn History.method_of(self, name: Str) -> habits.Method {
+  @round.season.diaries[@round.lane_of(name) else panic("she's alive")].method
+}
+
+// ## From season to season
+
+// If this fails, a change has given every seed a new history.
+test "a seed's history is the same from one build to the next" {
+  packet = swum_to(11, 10).round.packet
+  expect packet.variety == "Imperial Heretic" and packet.champion == "Ida Brackish"
+  expect packet.harvest == 20_530
+}
+
+test "a grower dates her method from the season in which she began to swim by it" (seed: Int) {
+  var history = History(seed)
+  for _ in 0..5 {
+    last = copy history.round
+    history.advance()
+    for lane, each in history.round.growers {
+      before = last.growers[lane]
+      if each.name == before.name and each.method == before.method {
+        expect each.since == before.since
+        expect each.origin == before.origin or each.origin is :persisted(_)
+      } else {
+        expect each.since == history.round.number and each.origin is not :persisted(_)
+      }
+    }
+  }
+}
+
+test "a revival is a win by an old packet's method that nobody swam for two seasons" {
+  var history = History(each(1, 2, 3)), revivals = 0
+  var winners = List<habits.Method>(), in_use = List<List<habits.Method>>()
+  for _ in 0..20 {
+    method = history.round.packet.method
+    printed = winners.find_last_where(winner => winner == method) else winners.size
+    is_unused = in_use[printed..].map(methods => not methods.has(method))
+    was_forgotten = is_unused.size > 0
+      and List.filled_by(is_unused.size - 1, at => is_unused[at] and is_unused[at + 1]).has(true)
+    expect (history.news.revival is not none) == was_forgotten
+    if history.news.revival is some(revival) {
+      expect revival.original.number == printed + 1
+      revivals += 1
+    }
+
+    winners.push(method)
+    in_use.push(history.round.season.diaries.map(diary => diary.method))
+    history.advance()
+  }
+
+  expect revivals > 0
+}
+
+// ## Grudges
+
 test "a grudge's holder swims over her enemy's route until it ends, and it ends once" (seed: Int) {
   var history = History(seed), open = List<Text>()
   for _ in 0..5 {
@@ -63,36 +121,6 @@ test "a betrayal goes untold only if there's no room for its grudge" (seed: Int)
   }
 }
 
-test "a revival is a win by an old packet's method that nobody swam for two seasons" {
-  var history = History(each(1, 2, 3)), revivals = 0
-  var winners = List<habits.Method>(), in_use = List<List<habits.Method>>()
-  for _ in 0..20 {
-    method = history.round.packet.method
-    printed = winners.find_last_where(winner => winner == method) else winners.size
-    is_unused = in_use[printed..].map(methods => not methods.has(method))
-    was_forgotten = is_unused.size > 0
-      and List.filled_by(is_unused.size - 1, at => is_unused[at] and is_unused[at + 1]).has(true)
-    expect (history.news.revival is not none) == was_forgotten
-    if history.news.revival is some(revival) {
-      expect revival.original.number == printed + 1
-      revivals += 1
-    }
-
-    winners.push(method)
-    in_use.push(history.round.season.diaries.map(diary => diary.method))
-    history.advance()
-  }
-
-  expect revivals > 0
-}
-
-// If this fails, a change has given every seed a new history.
-test "a seed's history is the same from one build to the next" {
-  packet = swum_to(11, 10).round.packet
-  expect packet.variety == "Imperial Heretic" and packet.champion == "Ida Brackish"
-  expect packet.harvest == 20_530
-}
-
 // Before season 15 of seed 14, Lettice is about to change her method when a grudge puts her back on
 // it.
 test "a grudge isn't credited with a method that its holder had already" {
@@ -102,29 +130,7 @@ test "a grudge isn't credited with a method that its holder had already" {
   expect champion.origin == :persisted("Adelaide Lappet") and champion.since == 12
 }
 
-test "a grower dates her method from the season in which she began to swim by it" (seed: Int) {
-  var history = History(seed)
-  for _ in 0..5 {
-    last = copy history.round
-    history.advance()
-    for lane, each in history.round.growers {
-      before = last.growers[lane]
-      if each.name == before.name and each.method == before.method {
-        expect each.since == before.since
-        expect each.origin == before.origin or each.origin is :persisted(_)
-      } else {
-        expect each.since == history.round.number and each.origin is not :persisted(_)
-      }
-    }
-  }
-}
-
-// A season of seed 11, whose first two champions are Enid Custard and Dorcas Bobbin.
-fn ordered(file: Str, season: Int) -> History { swum_to(11, season, file) }
-
-fn History.method_of(self, name: Str) -> habits.Method {
-  @round.season.diaries[@round.lane_of(name) else panic("she's alive")].method
-}
+// ## Orders
 
 test "an order stands until the next, which changes only the habits that it names" {
   file = "1 Ruby Ruffle: Hug the western shore.\n3 Ruby Ruffle: Plant one fathom deep."
@@ -157,20 +163,6 @@ test "a champion's order waits while she defends, and her next one amends it" {
     == habits.Method { ..packet.method, nerve: :bold, rising: :late }
 }
 
-// Mabel resents Dorcas from season 2, and is still following her in season 4.
-test "a rival follows a grower where her orders take her" {
-  history = ordered("4 Dorcas Bobbin: Hug the western shadow. Plant one fathom deep.", 4)
-  quarry = history.method_of("Dorcas Bobbin")
-  expect quarry.route == :western and quarry.depth == :deep
-  expect history.method_of("Mabel Parasol") == habits.Method { ..quarry, depth: :surface }
-}
-
-test "a grower with a grudge obeys her orders, and doesn't follow her rival" {
-  swum = ordered("", 2).method_of("Mabel Parasol")
-  history = ordered("3 Mabel Parasol: Hug the western shadow.", 3)
-  expect history.method_of("Mabel Parasol") == habits.Method { ..swum, route: :western }
-}
-
 test "first orders to swim as they would have anyway change no swimming, and buy no packet" (
   seed: Int,
   chosen: u64,
@@ -192,6 +184,22 @@ test "first orders to swim as they would have anyway change no swimming, and buy
       expect (each.origin == :ordered) == ((chosen >> lane) & 1 == 1 and lane != defender)
     }
   }
+}
+
+// ## Grudges and orders
+
+// Mabel resents Dorcas from season 2, and is still following her in season 4.
+test "a rival follows a grower where her orders take her" {
+  history = ordered("4 Dorcas Bobbin: Hug the western shadow. Plant one fathom deep.", 4)
+  quarry = history.method_of("Dorcas Bobbin")
+  expect quarry.route == :western and quarry.depth == :deep
+  expect history.method_of("Mabel Parasol") == habits.Method { ..quarry, depth: :surface }
+}
+
+test "a grower with a grudge obeys her orders, and doesn't follow her rival" {
+  swum = ordered("", 2).method_of("Mabel Parasol")
+  history = ordered("3 Mabel Parasol: Hug the western shadow.", 3)
+  expect history.method_of("Mabel Parasol") == habits.Method { ..swum, route: :western }
 }
 
 fn History.turns_of(self, holder: Str) -> List<grudge.Turn> {

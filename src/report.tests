@@ -11,6 +11,8 @@ fn tellings(seed: Int, season: Int, file: Str = "") -> Text {
   on_one_line(text)
 }
 
+// ## Blame
+
 test "neither is blamed more when shade and the season cost the same" {
   told = tellings(28_187, 4)
   expect told.contains("equally to blame") and not told.contains("fault more than")
@@ -30,6 +32,8 @@ test "a packet's followers aren't blamed for the shade of strangers" {
   expect told.contains("Other methods wanted the same water")
   expect not told.contains(each("put out the sun", "They stacked up", "TOO MUCH"))
 }
+
+// ## Words that fit the facts
 
 // Josephine leads from day 9, is scorched on day 14, and is back in the water when she's passed.
 test "a leader who lost a day and a half isn't simply outgrown" {
@@ -82,16 +86,27 @@ test "the opening fits the number of traditional growers" {
 fn can_say(seed: Int, season: Int, words: Str) -> Bool { tellings(seed, season).contains(words) }
 
 test can_say {
-  11, 7, "CRAZE"            => false  // Its sales are told as slow.
-  22, 1, "bumper season"    => false  // Nobody was stung.
-  23, 7, "its growers"      => false  // It had one.
-  14, 7, "like the rest"    => false  // She was the only buyer.
-  6, 7, "all her customers" => false  // She had one.
-  635, 11, "finally paid"   => false  // She had won before.
-  102, 4, "was over"        => false  // It's the method of the newest packet.
-  3390, 9, "unfashionable"  => false  // So is this.
-  0, 4, "doing whatever"    => false  // She shares a habit with it.
+  11, 7, "CRAZE"         => false  // Its sales are told as slow.
+  22, 1, "bumper season" => false  // Nobody was stung.
+  23, 7, "its growers"   => false  // It had one.
 }
+
+// The program no longer has these phrases, so this keeps them from coming back. Each was false in
+// the season beside it, and is followed by the words that replaced it.
+test "a phrase that presumed too much has given way to one that's true" {
+  (seed, season, retired, replacement) = each(
+    (14, 7, "like the rest", "in good faith"),             // She was the only buyer.
+    (6, 7, "all her customers", "a paying customer"),      // She had one.
+    (635, 11, "finally paid", "this season it paid"),      // She had won before.
+    (102, 4, "was over", "there had been packets since"),  // It's the method of the newest packet.
+    (3390, 9, "unfashionable", "Then there was"),          // So is this.
+    (0, 4, "doing whatever", "has been contradicting"),    // She shares a habit with it.
+  )
+
+  expect not can_say(seed, season, retired) and can_say(seed, season, replacement)
+}
+
+// ## Orders
 
 // The paragraphs of a season's report in seed 11, each on one line. The last has the footnotes.
 fn paragraphs(file: Str, season: Int) -> List<Text> {
