@@ -34,7 +34,7 @@ test is_finished {
   2, false, 2, 9        => true
 }
 
-fn each_round<E>(seed: Int, seasons: Seasons?, orders: Orders, tell: fn(Round, News) fails E) {
+pub fn each_round<E>(seed: Int, seasons: Seasons?, orders: Orders, tell: fn(Round, News) fails E) {
   last_order = orders.season_of_last_order()
   var history = History(seed, orders.given_in(1))
   loop {
@@ -43,30 +43,6 @@ fn each_round<E>(seed: Int, seasons: Seasons?, orders: Orders, tell: fn(Round, N
     if is_finished(told, history.news.revival is not none, seasons, last_order) { return }
     history.advance(orders.given_in(told + 1))
   }
-}
-
-// Refuses an order for a grower who won't be in the lake. Who will be depends on the orders before
-// it, so this swims the history unseen, as far as the last order that it would come to.
-pub fn rehearse(seed: Int, seasons: Seasons?, orders: Orders) uses nothing {
-  due = orders.given_by(seasons else Int.max_value())
-  last = due.last() else return
-  by_grower = due.group_by(order => copy order.grower)
-  each_round(seed, last.season, orders, (round, _) => {
-    for order in orders.given_in(round.number) {
-      if round.lane_of(order.grower) is none {
-        fail order.refusal("{order.grower} isn't in the lake in season {order.season}")
-      }
-    }
-
-    // No name is given twice, so there's no need to swim on to an order for the dead.
-    next_orders = orders.given_in(round.number + 1)
-    for lane, each in round.growers {
-      if round.stays_on(lane, next_orders) { continue }
-      own = by_grower.get(each.name) else continue
-      order = own.first_where(order => order.season > round.number) else continue
-      fail order.refusal("{each.name} has died, and her last season was {round.number}")
-    }
-  })
 }
 
 fn masthead(seed: Int, orders: Orders) -> Text {

@@ -3,6 +3,7 @@ import io
 import system
 import ./chronicle
 import ./orders { Orders, Refusal }
+import ./rehearsal
 
 // Chronicles the growing contest of the golden jellyfish of Jellyfish Lake.
 // An order is a line with a season, a grower and one to four directions:
@@ -32,11 +33,11 @@ claim before chronicle.write_log(seed, _, _, _) {
 claim before io.save_or_print(_, _) { read_orders returned _ }
 
 fn read_orders(options: Options, seed: Int) -> Orders {
-  claim if succeeds and options.orders is not none { chronicle.rehearse returned _ }
+  claim if succeeds and options.orders is not none { rehearsal.rehearse returned _ }
 
   path = options.orders?.path() else return Orders()
   orders = Orders.parse(io.read_text(path))
-  chronicle.rehearse(seed, options.seasons, orders)
+  rehearsal.rehearse(seed, options.seasons, orders)
   orders
 }
 
