@@ -15,10 +15,6 @@ data Options {
   log: Bool,                    // write the hourly log in place of the chronicle (needs --seed)
   out: cli.File?,               // save to this file in place of printing
 }
-  where not log or seed is not none,
-    "--log needs --seed, with the number in your chronicle's masthead",
-    orders is none or seed is not none,
-    "--orders needs --seed, with the number in your chronicle's masthead"
 
 Options is cli.Cli {
   seed as "--seed N", seasons as "--seasons N", orders as "--orders FILE", out as "-o --out FILE"
@@ -32,15 +28,6 @@ claim before chronicle.write_log(seed, _, _, _) {
 // No output is begun until the orders have been read, and have passed their rehearsal.
 claim before io.save_or_print(_, _) { read_orders returned _ }
 
-fn read_orders(options: Options, seed: Int) -> Orders {
-  claim if succeeds and options.orders is not none { rehearsal.rehearse returned _ }
-
-  path = options.orders?.path() else return Orders()
-  orders = Orders.parse(io.read_text(path))
-  rehearsal.rehearse(seed, options.seasons, orders)
-  orders
-}
-
 // If either file can't be looked at, reading or saving it will say why.
 fn Options.would_replace_orders(self) -> Bool {
   (some(orders), some(out)) = (@orders?.path(), @out?.path()) else return false
@@ -52,20 +39,41 @@ fn Options.would_replace_orders(self) -> Bool {
 fn repeated_flag() -> LogLine? {
   arguments = Env.args()
   if arguments.count(each => each == "--log") > 1 { return "--log" }
+
+  // Short flags may be run together, so "-hh" is "-h -h".
   helps = arguments.count(each => each == "--help" or each == "-h")
   if helps > 1 or arguments.any(each => each.starts_with("-hh")) { "--help" } else { none }
 }
 
+fn invalid(reason: LogLine) -> cli.Error { cli.invalid("growers", reason) }
+
+// Every refusal of the command line is made here.
+fn read_options() -> Options {
+  // This comes first, since `cli.read` answers --help at once.
+  if repeated_flag() is some(flag) { fail invalid("{flag} was given twice") }
+  options = cli.read<Options>("growers", reject_repeats: true)
+  if options.seed is none and (options.log or options.orders is not none) {
+    name: LogLine = if options.log { "--log" } else { "--orders" }
+    fail invalid("{name} needs --seed, with the number in your chronicle's masthead")
+  }
+
+  if options.would_replace_orders() { fail invalid("--out would replace your orders") }
+  options
+}
+
+// `Orders.parse` refuses a line that's badly written or repeated, and the rehearsal refuses one for
+// a grower who won't be there.
+fn read_orders(options: Options, seed: Int) -> Orders {
+  claim if succeeds and options.orders is not none { rehearsal.rehearse returned _ }
+
+  path = options.orders?.path() else return Orders()
+  orders = Orders.parse(io.read_text(path))
+  rehearsal.rehearse(seed, options.seasons, orders)
+  orders
+}
+
 fn main() -> u8 {
-  if repeated_flag() is some(flag) {
-    return cli.report(cli.invalid("growers", "{flag} was given twice"))
-  }
-
-  options = cli.read<Options>("growers", reject_repeats: true) catch e { return cli.report(e) }
-  if options.would_replace_orders() {
-    return cli.report(cli.invalid("growers", "--out would replace your orders"))
-  }
-
+  options = read_options() catch e { return cli.report(e) }
   seed = options.seed else Random.below(1_000_000)
   orders = read_orders(options, seed) catch e {
     return match e {
