@@ -30,7 +30,7 @@ pub fn Packet.new(number: Int, variety: Str, champion: Str, diary: Diary) -> Pac
   }
 }
 
-pub fn times(count: Int) -> Text {
+fn times(count: Int) -> Text {
   match count {
     1 => "once"
     2 => "twice"

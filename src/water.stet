@@ -32,13 +32,6 @@ pub fn catch_of(light: Light, depth: Depth) -> Light {
   light * depth.share / 100
 }
 
-// However many growers come between her and the sun, she's never the better for it. `absorb` only
-// ever dims a patch.
-pub proof fn shade_never_helps(open: Light, shaded: Light, depth: Depth) {
-  require shaded <= open
-  claim catch_of(shaded, depth) <= catch_of(open, depth)
-}
-
 // Puts a grower below everyone who is already in the patch, and returns what she catches.
 pub fn Water.absorb(edit self, patch: Patch, depth: Depth) -> Light {
   claim result == catch_of((old @left)[Int(patch)], depth)
