@@ -177,6 +177,8 @@ pub fn Grower.reconsider(
   edit rng: random.Rng,
   orders: [Order] = [],
 ) {
+  claim @has_heard(orders, old self) and @is_obedient()
+
   season = market.packet.number + 1
 
   // She makes up her mind even under orders, or everyone after her would have different luck.
@@ -191,6 +193,8 @@ pub fn Grower.reconsider(
 
 // A champion doesn't reconsider. She keeps the method of her packet, and any order waits.
 pub fn Grower.defend_title(edit self, won_in: Int, orders: [Order]) {
+  claim @has_heard(orders, old self)
+
   @last_win = won_in
   @take_order(orders, @method)
 }

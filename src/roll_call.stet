@@ -55,6 +55,11 @@ pub fn after(last: Round, round: Round, orders: [Order]) -> List<Notice> {
 
   var notices = List<Notice>()
   for lane, before in last.growers {
+    invariant every at, each in round.growers {
+      notices.has(Notice { lane: at, status: :on_borrowed_time })
+        == (at < lane and each.lifespan_end < round.number and at != last.winner)
+    }
+
     if before.is_under_orders() and round.lane_of(before.name) is none {
       notices.push(Notice { lane, status: :died(before.name) })
     }
