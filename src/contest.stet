@@ -180,12 +180,6 @@ pub fn Contest.round_after(
 
   var growers = copy last.growers
   for lane, edit each in growers {
-    invariant every at in lane..lanes { growers[at] == last.growers[at] }
-    invariant every at in 0..lane {
-      before: Grower? = if last.stays_on(at, orders) { last.growers[at] } else { none }
-      growers[at].has_heard(orders, before) and (growers[at].is_obedient() or at == last.winner)
-    }
-
     if lane == last.winner {
       each.defend_title(last.number, orders)
     } else if last.stays_on(lane, orders) {

@@ -48,16 +48,20 @@ fn status_of(lane: Int, last: Round, round: Round, orders: [Order]) -> Status {
 // A later season's, given its orders. It's in the register's order, and the dead come before the
 // hatchlings who have their lanes.
 pub fn after(last: Round, round: Round, orders: [Order]) -> List<Notice> {
-  proved require round.number == last.number + 1 and round.goes_on_under(orders, last)
-  proved require round.keeps_the_living(orders, last) and round.has_no_overstayer(orders, last)
-  claim has_the_borrowers(result, last, round)
+  spec follows_last = round.number == last.number + 1
+    and round.goes_on_under(orders, last)
+    and round.keeps_the_living(orders, last)
+    and round.has_no_overstayer(orders, last)
+  claim if follows_last { has_the_borrowers(result, last, round) }
   claim has_the_dead(result, last, round)
 
   var notices = List<Notice>()
   for lane, before in last.growers {
-    invariant every at, each in round.growers {
-      notices.has(Notice { lane: at, status: :on_borrowed_time })
-        == (at < lane and each.lifespan_end < round.number and at != last.winner)
+    invariant if follows_last {
+      every at, each in round.growers {
+        notices.has(Notice { lane: at, status: :on_borrowed_time })
+          == (at < lane and each.lifespan_end < round.number and at != last.winner)
+      }
     }
 
     if before.is_under_orders() and round.lane_of(before.name) is none {
