@@ -49,6 +49,9 @@ fn invalid(reason: LogLine) -> cli.Error { cli.invalid("growers", reason) }
 
 // Every refusal of the command line is made here.
 fn read_options() -> Options {
+  // A log or a file of orders belongs to one history, so neither goes with a fresh seed.
+  claim if succeeds and result.seed is none { not result.log and result.orders is none }
+
   // This comes first, since `cli.read` answers --help at once.
   if repeated_flag() is some(flag) { fail invalid("{flag} was given twice") }
   options = cli.read<Options>("growers", reject_repeats: true)
