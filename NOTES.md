@@ -62,9 +62,8 @@
   seasons running since that packet.
 
 ### Orders
-- A first order to swim as she would have anyway leaves that season's swimming as it was.
-- A grower under orders buys no packet, even if she's told to swim by it. She starts no grudge. Rivals
-  may resent her, and then follow the way that she really swims.
+- A grower under orders buys no packet, even if she's told to swim by it. She starts no grudge, though
+  rivals may resent her.
 - She drops a grudge in her first season under orders, even if she wins or gets even in it. If her rival
   has just died, that's reported instead.
 - If she wins, except when defending, she "only did as she was told".
