@@ -119,7 +119,8 @@ PROSE = [
           "NAME changed nothing and won again, which is thought to be in poor taste."),
     *when(lambda season, name, variety: champions_since(season, variety) and name not in champions_since(season, variety),
           "Nobody had told NAME that there had been packets since NAME."),
-    *when(lambda season, name: (name, season.directions) in [(each.champion, each.directions) for each in earlier(season)],
+    *when(lambda season, name: (name, season.directions) in
+          [(each.champion, each.directions) for each in earlier(season)],
           "NAME had won with this method before, and saw no reason to change it."),
     *when(lambda season, name, variety: habits_unlike(season, variety) == 0,
           "NAME bought NAME in good faith, and made it work.",
